@@ -1,0 +1,27 @@
+// These tests break each rule in `State.rules` on purpose. The routes never do, so nothing else
+// would notice if a rule were weakened or removed.
+
+fn bank() -> State {
+  var state = State {}
+  state.roles.put("ann", :analyst)
+  state.roles.put("sue", :supervisor)
+  state.roles.put("cora", :compliance)
+  state
+}
+
+// Returns the name of the rule that refuses this edit by `user_id`, or none if it's allowed.
+fn refusal(before: State, user_id: Str, make_edit: fn(edit State)) -> Text? {
+  rank = if user_id == "root" { admin_rank } else { 0 }
+  var after = copy before, tx = saved_state.fake_tx(user_id, Moment.epoch(), rank)
+  make_edit(edit after)
+  saved_state.run_rules(before, after, edit tx)
+  tx.broken_rule.map(rule => "{rule.text()}")
+}
+
+test "only an administrator gives someone a role, and it never changes" {
+  expect refusal(bank(), "root", state => state.roles.put("bo", :analyst)) is none
+  expect refusal(bank(), "cora", state => state.roles.put("bo", :analyst))
+    == "only an administrator gives someone a role"
+  expect refusal(bank(), "root", state => state.roles.put("ann", :supervisor))
+    == "a role never changes"
+}
