@@ -1,18 +1,25 @@
 // Accounts. Nobody joins by themselves: an administrator adds each person, with one role.
 import json { Json }
+import server/account
 import server/http { Anyone, Created, NoLimit, Reply, Request, Response, SignedIn }
 import server/members
 import server/verbs { Verbs }
 import ./access { Admin }
+import ./paging { Page, Wanted }
 import ./state { database, Role }
 
 pub fn add_routes(edit router: http.Router<Text>) {
   router.write("POST /logout", log_out)
+  router.read("GET /users", list_users)
+  router.write("POST /users/:id/disable", disable)
+  router.write("POST /users/:id/enable", enable)
 
   // These hash a password, so they get a longer time limit.
   router.with(members.slow, group => {
     group.write("POST /login", log_in)
     group.write("POST /users", add_user)
+    group.write("PUT /password", change_password)
+    group.write("PUT /users/:id/password", reset_password)
   })
 }
 
@@ -26,7 +33,7 @@ fn log_out(caller: SignedIn<Text>, request: Request) -> Response {
 }
 
 data NewUser is Json { name: Text, password: Text, role: Role }
-data User is Json { id: Text, name: Text, role: Role }
+data User is Json { id: Text, name: Text, role: Role, disabled: Bool = false }
 
 fn add_user(admin: Admin, request: Request, new: NewUser) -> Response {
   password = members.hash_password(new.password, database)
@@ -34,5 +41,55 @@ fn add_user(admin: Admin, request: Request, new: NewUser) -> Response {
     member = members.add_account(edit tx, new.name, password, database)
     state.roles.insert(member.id, new.role)
     Created(User { id: member.id, name: member.name, role: new.role }).respond()
+  })
+}
+
+// Administrators have no role, and aren't listed.
+fn list_users(_: Admin, wanted: Wanted) -> Page<User> {
+  page = database.members().list(wanted.cursor, wanted.limit)
+  state = database.state()
+  users = page.items.filter_map(member => {
+    role = try state.roles.get(member.id)
+    User { id: member.id, name: member.name, role, disabled: member.disabled }
+  })
+
+  Page { items: users, next: page.next }
+}
+
+fn disable(admin: Admin, request: Request, id: Str) -> Response {
+  database.write(request, admin, (_, tx) => {
+    members.disable(edit tx, id, members.as_staff(admin), database)
+    http.empty(204)
+  })
+}
+
+fn enable(admin: Admin, request: Request, id: Str) -> Response {
+  database.write(request, admin, (_, tx) => {
+    members.enable(edit tx, id, members.as_staff(admin), database)
+    http.empty(204)
+  })
+}
+
+data PasswordChange is Json { old_password: account.Password, password: account.Password }
+
+// This ends all of the caller's sessions, and the response has the token of a new one.
+fn change_password(caller: SignedIn<Text>, request: Request, change: PasswordChange) -> Response {
+  members.new_password(
+    request,
+    caller,
+    change.old_password,
+    change.password,
+    database,
+    (_, member) => { member.to_response() },
+  )
+}
+
+data PasswordReset is Json { password: Text }
+
+fn reset_password(admin: Admin, request: Request, id: Str, reset: PasswordReset) -> Response {
+  password = members.hash_password(reset.password, database)
+  database.write(request, admin, (_, tx) => {
+    members.set_password(edit tx, id, password, members.as_staff(admin), database)
+    http.empty(204)
   })
 }
