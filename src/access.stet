@@ -1,5 +1,27 @@
 // Who may do what. A handler's first parameter is one of these types.
-import server/http
+import error
+import server/http { SignedIn }
+import server/verbs { NoDatabase }
+import ./state { database, Role }
 
 // Manages accounts, and can read nothing else.
 pub type Admin = http.Staff<Text>
+
+// Keeps the regions and the register.
+pub check Compliance { pub readonly caller: SignedIn<Text> }
+
+pub Compliance is verbs.Caller<Text> {
+  checks = ["compliance"]
+  fn admit(take by: SignedIn<Text>, _given: (), edit _tx: NoDatabase) -> Compliance {
+    if role_of(by) is not :compliance { fail wrong_role() }
+    Compliance { caller: by }
+  }
+}
+
+fn role_of(caller: SignedIn<Text>) -> Role {
+  database.state().roles.get(caller.id) else fail wrong_role()
+}
+
+fn wrong_role() -> error.Error {
+  error.forbidden("your role doesn't allow this", code: "wrong_role")
+}

@@ -38,6 +38,7 @@ data User is Json { id: Text, name: Text, role: Role, disabled: Bool = false }
 fn add_user(admin: Admin, request: Request, new: NewUser) -> Response {
   password = members.hash_password(new.password, database)
   database.write(request, admin, (state, tx) => {
+    if new.role is :client(region) { state.check_regions("role", [region]) }
     member = members.add_account(edit tx, new.name, password, database)
     state.roles.insert(member.id, new.role)
     Created(User { id: member.id, name: member.name, role: new.role }).respond()

@@ -24,3 +24,40 @@ pub fn added(admin: TestClient, name: Str, role: Str) -> TestClient {
   expect admin.post("/users", new_user(name, role)).status() == 201
   signed_in(name)
 }
+
+pub fn new_client(name: Str, region: Str) -> Text {
+  json.object()
+    .put("name", name)
+    .put("password", "{name} password")
+    .object("role", json.object().put("client", region))
+    .finish()
+}
+
+// A bank that publishes in the regions "uk" and "us", with one person in each role.
+pub data Bank {
+  admin: TestClient,
+  analyst: TestClient,
+  supervisor: TestClient,
+  compliance: TestClient,
+  uk_client: TestClient,
+  us_client: TestClient,
+}
+
+pub fn open_bank() -> Bank {
+  admin = signed_in("root")
+  compliance = added(admin, "cora", "compliance")
+  expect compliance.put("/regions/uk", `{"name":"United Kingdom"}`).status() == 201
+  expect compliance.put("/regions/us", `{"name":"United States"}`).status() == 201
+  expect admin.post("/users", new_client("ursula", "uk")).status() == 201
+  expect admin.post("/users", new_client("sam", "us")).status() == 201
+  Bank {
+    analyst: added(admin, "ann", "analyst"),
+    supervisor: added(admin, "sue", "supervisor"),
+    uk_client: signed_in("ursula"),
+    us_client: signed_in("sam"),
+    admin,
+    compliance,
+  }
+}
+
+pub fn with_bank(scene: fn(Bank)) { with_server(() => scene(open_bank())) }

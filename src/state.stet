@@ -1,28 +1,45 @@
 // The stored data, and the rules that every change follows.
+import error
 import json { Json }
 import server/saved_state { Tx }
 import server/store
+import ./terms { Code, Label }
 
 // The server library's rank for an administrator, who manages accounts and has no `Role`.
 pub const admin_rank = 1
 
-pub type Role = analyst | supervisor | compliance
+// A client reads the editions of one region.
+pub type Role = analyst | supervisor | compliance | client(Code)
 pub Role is Json
 
+pub data Region { name: Label }
+
 pub type State {
-  pub roles: store.Table<Text, Role> = store.Table(),  // by member id
+  pub roles: store.Table<Text, Role> = store.Table(),      // by member id
+  pub regions: store.Table<Text, Region> = store.Table(),  // by code
 }
 
 pub State is store.Tables
 
 pub const database = saved_state.Database<State>.new()
 
+// Refuses a request whose `field` names a region that doesn't exist. A misspelled one would
+// otherwise make a rule that applies nowhere.
+pub fn State.check_regions(self, field: Str, codes: [Code]) {
+  if not codes.all(code => @regions.has(code)) {
+    fail error.with_field(
+      error.bad_request("there's no such region", code: "unknown_region"),
+      field,
+    )
+  }
+}
+
 pub State is saved_state.Stored {
   keeps_members = true
 
   // This runs after every change, whichever route made it. If a rule is broken, nothing is saved.
   fn rules(before: State, after: State, edit tx: Tx) {
-    State { roles } = after  // A new table won't compile until it's listed here.
+    State { roles, regions } = after  // A new table won't compile until it's listed here.
 
     given_by_admin = roles.all_changes(before.roles, (_, _, _) => tx.role >= admin_rank)
     tx.guard_rule("only an administrator gives someone a role", given_by_admin)
@@ -30,5 +47,10 @@ pub State is saved_state.Stored {
     // So a route can check its caller's role before its change begins, and nobody who wrote a note
     // can become the supervisor who releases it.
     tx.guard_rule("a role never changes", roles.all_old_rows(before.roles, _ => false))
+
+    is_compliance = before.roles.get(tx.user_id) is some(:compliance)
+    regions_kept =
+      regions.all_changes(before.regions, (code, _, _) => is_compliance and regions.has(code))
+    tx.guard_rule("only compliance staff change a region, and none is removed", regions_kept)
   }
 }

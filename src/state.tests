@@ -6,6 +6,7 @@ fn bank() -> State {
   state.roles.put("ann", :analyst)
   state.roles.put("sue", :supervisor)
   state.roles.put("cora", :compliance)
+  state.regions.put("uk", Region { name: "United Kingdom" })
   state
 }
 
@@ -24,4 +25,11 @@ test "only an administrator gives someone a role, and it never changes" {
     == "only an administrator gives someone a role"
   expect refusal(bank(), "root", state => state.roles.put("ann", :supervisor))
     == "a role never changes"
+}
+
+test "only compliance staff change a region, and none is removed" {
+  rule = "only compliance staff change a region, and none is removed"
+  expect refusal(bank(), "cora", state => state.regions.put("us", Region { name: "US" })) is none
+  expect refusal(bank(), "sue", state => state.regions.put("us", Region { name: "US" })) == rule
+  expect refusal(bank(), "cora", state => state.regions.remove("uk")) == rule
 }
