@@ -1,0 +1,85 @@
+// Finds companies' names in a text. A missed name could let a restricted note out, and a false one
+// only holds a note or adds a disclosure, so this leans toward finding them.
+//
+// A text mentions a name if some run of its words, joined together, spells that name. So
+// "Rolls-Royce", "ROLLS ROYCE" and "RollsRoyce" are all one name, and "Shell" isn't in "seashell".
+import text_search
+import unicode
+
+// Returns the spelling that a name is looked up by. It's empty if the name has no words.
+pub fn name_key(name: Str) -> Text { words(name).join("") }
+
+// Returns each run of the text's words that begins some name's key, which includes every key that
+// the text mentions. Runs may overlap, so "Acme Mining" mentions both itself and "Acme".
+pub fn candidate_keys(text: Str, begins_a_key: fn(Str) -> Bool) -> Set<Text> {
+  all_words = words(text)
+  var candidates = Set<Text>(), dead_ends = Set<Text>()
+  for first in 0..all_words.size {
+    var run = ""
+    for word in all_words[first..] {
+      run.add(word)
+      if candidates.has(run) { continue }
+      if dead_ends.has(run) { break }
+      if not begins_a_key(run) {
+        dead_ends.add(run)
+        break
+      }
+
+      candidates.add(run)
+    }
+  }
+
+  candidates
+}
+
+type CharKind = letter | digit | whole_word | accent | gap
+
+fn kind_of(c: Char) -> CharKind {
+  if c == '&' { return :whole_word }
+  if unicode.is_default_ignorable(c) { return :gap }
+  match unicode.category(c) {
+    :uppercase_letter | :lowercase_letter | :titlecase_letter => :letter
+    :other_letter => if may_lack_spaces(unicode.script(c)) { :whole_word } else { :letter }
+    :decimal_number => :digit
+    :nonspacing_mark | :spacing_mark | :enclosing_mark => :accent
+    else => :gap
+  }
+}
+
+// In these scripts a name can begin or end at any character.
+fn may_lack_spaces(script: unicode.Script) -> Bool {
+  script is :han | :hiragana | :katakana | :hangul | :thai | :lao | :khmer | :myanmar
+}
+
+// Splitting has to come before normalizing, which would turn "Acme™" into the one word "AcmeTM".
+fn words(text: Str) -> List<Text> {
+  var found = List<Text>(), word = "", previous = CharKind.gap
+  for c in text.chars {
+    kind = kind_of(c)
+    if kind is :accent { continue }
+    if kind != previous or kind is :whole_word { end_word(edit found, edit word) }
+    if kind is not :gap { word.push_char(c) }
+    previous = kind
+  }
+
+  end_word(edit found, edit word)
+  found
+}
+
+fn end_word(edit found: List<Text>, edit word: Text) {
+  folded = fold(word)
+  if not folded.is_empty() { found.push(folded) }
+  word.clear()
+}
+
+fn fold(word: Str) -> Text {
+  if word == "&" { return "and" }
+  if word.is_ascii() { return word.lower_ascii() }
+
+  var plain = ""
+  for c in text_search.fold(unicode.fold_full(unicode.nfkd(word))).chars {
+    if kind_of(c) is not :accent | :gap { plain.push_char(c) }
+  }
+
+  plain
+}
