@@ -3,6 +3,7 @@ import error
 import json { Json }
 import server/saved_state { Tx }
 import server/store
+import ./register { Register }
 import ./terms { Code, Label }
 
 // The server library's rank for an administrator, who manages accounts and has no `Role`.
@@ -17,6 +18,7 @@ pub data Region { name: Label }
 pub type State {
   pub roles: store.Table<Text, Role> = store.Table(),      // by member id
   pub regions: store.Table<Text, Region> = store.Table(),  // by code
+  pub register: Register = Register {},
 }
 
 pub State is store.Tables
@@ -39,7 +41,7 @@ pub State is saved_state.Stored {
 
   // This runs after every change, whichever route made it. If a rule is broken, nothing is saved.
   fn rules(before: State, after: State, edit tx: Tx) {
-    State { roles, regions } = after  // A new table won't compile until it's listed here.
+    State { roles, regions, register } = after  // A new table won't compile until it's listed here.
 
     given_by_admin = roles.all_changes(before.roles, (_, _, _) => tx.role >= admin_rank)
     tx.guard_rule("only an administrator gives someone a role", given_by_admin)
@@ -52,5 +54,8 @@ pub State is saved_state.Stored {
     regions_kept =
       regions.all_changes(before.regions, (code, _, _) => is_compliance and regions.has(code))
     tx.guard_rule("only compliance staff change a region, and none is removed", regions_kept)
+
+    may_change_register = is_compliance or register.is_same_as(before.register)
+    tx.guard_rule("only compliance staff change the register", may_change_register)
   }
 }

@@ -1,5 +1,6 @@
 // These tests break each rule in `State.rules` on purpose. The routes never do, so nothing else
 // would notice if a rule were weakened or removed.
+import ./register { Company }
 
 fn bank() -> State {
   var state = State {}
@@ -32,4 +33,11 @@ test "only compliance staff change a region, and none is removed" {
   expect refusal(bank(), "cora", state => state.regions.put("us", Region { name: "US" })) is none
   expect refusal(bank(), "sue", state => state.regions.put("us", Region { name: "US" })) == rule
   expect refusal(bank(), "cora", state => state.regions.remove("uk")) == rule
+}
+
+test "only compliance staff change the register" {
+  user = each("cora", "ann", "sue", "root", "")
+  expected: Text? = if user == "cora" { none } else { "only compliance staff change the register" }
+  company = Company { name: "Acme" }
+  expect refusal(bank(), user, state => state.register.companies.put("acme", company)) == expected
 }
