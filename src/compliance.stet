@@ -5,17 +5,22 @@ import json { Json }
 import server/http { Request, Response }
 import server/verbs { Verbs }
 import ./access { Compliance }
+import ./entries { Entry }
 import ./paging { Page, Wanted }
-import ./register { Company }
-import ./state { database }
+import ./register { Company, Link }
+import ./state { database, State }
 import ./terms { Code }
 
+// allow(mass-assignment): compliance staff set every field of the register's rows.
 pub fn add_routes(edit router: http.Router<Text>) {
   router.read("GET /companies", list_companies)
   router.read("GET /companies/:code", show_company)
-
-  // allow(mass-assignment): compliance staff set every field of a company.
   router.write("PUT /companies/:code", save_company)
+
+  router.read("GET /links", list_links)
+  router.write("POST /links", add_link)
+  router.write("PUT /links/:id", replace_link)
+  router.write("DELETE /links/:id", remove_link)
 }
 
 data CompanyReply is Json { code: Text, company: Flat<Company> }
@@ -38,4 +43,35 @@ fn save_company(officer: Compliance, request: Request, code: Code, company: Comp
     state.register.companies.put(code, company)
     http.json_of(status, CompanyReply { code, company: Flat(company) })
   })
+}
+
+fn list_links(_: Compliance, request: Request, wanted: Wanted) -> Page<Entry<Link>> {
+  database.read(request, state => entries.list(state.register.links, wanted))
+}
+
+fn add_link(officer: Compliance, request: Request, link: Link) -> Response {
+  database.write(request, officer.caller, (state, tx) => {
+    check_link(state, link)
+    entries.add(edit state.register.links, edit tx, link)
+  })
+}
+
+fn replace_link(officer: Compliance, request: Request, id: Str, link: Link) -> Response {
+  database.write(request, officer.caller, (state, _) => {
+    check_link(state, link)
+    entries.overwrite(edit state.register.links, id, link)
+  })
+}
+
+fn remove_link(officer: Compliance, request: Request, id: Str) -> Response {
+  database.write(
+    request,
+    officer.caller,
+    (state, _) => entries.remove(edit state.register.links, id),
+  )
+}
+
+fn check_link(state: State, link: Link) {
+  state.register.check_company("owner", link.owner)
+  state.register.check_company("company", link.company)
 }

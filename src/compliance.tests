@@ -1,5 +1,5 @@
 import server/scenarios
-import ./scenes { with_bank }
+import ./scenes { link, with_bank }
 
 with scenarios
 
@@ -24,6 +24,45 @@ test "a name that could never be found is refused" {
       `{"name":"Acme","alias":["A"]}`,
     ] {
       expect bank.compliance.put("/companies/acme", company).status() == 400
+    }
+  })
+}
+
+test "a link is added, ended and removed" {
+  with_bank(bank => {
+    cora = bank.compliance
+    bank.add_companies(["acme", "bolt"])
+    path = bank.record("/links", link("acme", "bolt", "60"))
+
+    period = `{"from":"2027-01-01","until":"2027-01-01"}`
+    expect cora.put(path, link("acme", "bolt", "33.3333", period)).status() == 200
+    listed = cora.get("/links")
+    expect listed.int_at("items.size") == 1 and listed.json_at("items.0.period") == period
+    expect listed.json_at("items.0.percent") == "33.3333"
+
+    expect cora.delete(path).status() == 204
+    expect cora.delete(path).status() == 404
+    expect cora.put(path, link("acme", "bolt", "60")).status() == 404
+    expect cora.get("/links").int_at("items.size") == 0
+  })
+}
+
+test "a link that makes no sense is refused" {
+  with_bank(bank => {
+    bank.add_companies(["acme", "bolt"])
+    path = bank.record("/links", link("acme", "bolt", "100"))
+    for bad in [
+      link("acme", "acme", "60"),
+      link("acme", "nobody", "60"),
+      link("nobody", "bolt", "60"),
+      link("acme", "bolt", "0"),
+      link("acme", "bolt", "100.0001"),
+      link("acme", "bolt", "49.99999"),
+      link("acme", "bolt", "60", `{"from":"2027-02-30"}`),
+      link("acme", "bolt", "60", `{"from":"2027-01-02","until":"2027-01-01"}`),
+    ] {
+      expect bank.compliance.post("/links", bad).status() == 400
+      expect bank.compliance.put(path, bad).status() == 400
     }
   })
 }

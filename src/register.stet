@@ -1,9 +1,14 @@
 // The register is what compliance staff keep. Even its list of companies is only for them, since a
 // new entry may hint at a deal.
+import error
+import graph
 import json { Json }
+import time { Date }
 import server/store
+import ./control { Holdings, Percent, Stake }
 import ./mentions
-import ./terms { Label }
+import ./periods { Period }
+import ./terms { Code, Label }
 
 pub type Name = Label where not mentions.name_key(it).is_empty(), "must have a letter or a digit"
 pub type Aliases = List<Name> where it.size <= 200
@@ -20,16 +25,40 @@ pub CompanyIndexes is store.Indexes<Text, Company> {
   }
 }
 
+// `owner` holds `percent` of `company`. Links between the same two add up while they overlap.
+pub data Link { owner: Code, company: Code, percent: Percent, period: Period }
+  where owner != company, "a company can't own itself"
+
+pub Link is Json
+
+pub data LinkIndexes { company: store.Index<Text> }
+
+pub LinkIndexes is store.Indexes<Text, Link> {
+  fn add_keys(edit self, _id: Text, link: Link) { @company.add(link.company) }
+}
+
+// Companies are keyed by their codes, and are never removed. The other tables are keyed by ids.
 pub type Register {
-  // by code
   pub companies: store.Table<Text, Company, store.InMemory, CompanyIndexes> = store.Table(),
+  pub links: store.Table<Text, Link, store.InMemory, LinkIndexes> = store.Table(),
 }
 
 pub Register is store.Tables
 
 pub fn Register.is_same_as(self, before: Register) -> Bool {
-  Register { companies } = self  // A new table won't compile until it's listed here.
+  Register { companies, links } = self  // A new table won't compile until it's listed here.
   companies.all_changes(before.companies, (_, _, _) => false)
+    and links.all_changes(before.links, (_, _, _) => false)
+}
+
+// Refuses a request whose `field` names a company that doesn't exist.
+pub fn Register.check_company(self, field: Str, code: Str) {
+  if not @companies.has(code) {
+    fail error.with_field(
+      error.bad_request("there's no such company", code: "unknown_company"),
+      field,
+    )
+  }
 }
 
 // Returns the codes of the companies that any of these texts mentions.
@@ -46,4 +75,21 @@ pub fn Register.mentioned_in(self, texts: [Str]) -> Set<Text> {
 
 fn Register.begins_a_name(self, run: Str) -> Bool {
   @companies.all_by(it => it.name_key).with_prefix(run).limit(1).count() > 0
+}
+
+// Returns the stakes that are held on `day` in these companies, in their owners, and so on upward.
+// No other stake has a bearing on who controls them.
+pub fn Register.holdings_above(self, companies: [Text], day: Date) -> Holdings {
+  var holdings = Map<Text, List<Stake>>()
+  for company in graph.reachable(companies, code => @links_to(code, day).map(link => link.owner)) {
+    for link in @links_to(company, day) {
+      holdings.get_or_insert(link.owner, []).push(Stake { company, percent: link.percent })
+    }
+  }
+
+  holdings
+}
+
+fn Register.links_to(self, company: Str, day: Date) -> List<Link> {
+  @links.all_with_key(it => it.company, company).values().filter(link => link.period.includes(day))
 }

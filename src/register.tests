@@ -27,3 +27,22 @@ test "a huge word, or a name that grows when it's folded, is just text" {
   register = register_of([("long", Company { name })])
   expect register.codes_in(["a".repeat(100_000), name]) == ["long"]
 }
+
+fn march(day: Int) -> Date { Date.of(2027, 3, day) else panic("not a day in March") }
+
+test "only the stakes above a company, on the day, are gathered" {
+  var register = Register {}
+  for id, (owner, company, first, last) in [
+    ("a", "b", 1, 9),
+    ("b", "c", 5, 20),
+    ("c", "d", 1, 20),
+    ("c", "a", 1, 2),
+  ] {
+    period = Period { from: march(first), until: march(last) }
+    register.links.put("{id}", Link { owner, company, percent: 10, period })
+  }
+
+  expect register.holdings_above(["c"], march(4)).keys() == []
+  expect register.holdings_above(["c"], march(9)).keys() == ["b", "a"]
+  expect register.holdings_above(["c"], march(10)).keys() == ["b"]
+}

@@ -61,3 +61,25 @@ pub fn open_bank() -> Bank {
 }
 
 pub fn with_bank(scene: fn(Bank)) { with_server(() => scene(open_bank())) }
+
+// JSON for a period that's in force throughout any scene.
+pub const ongoing = `{"from":"2027-01-01"}`
+
+pub fn link(owner: Str, company: Str, percent: Str, period: Str = ongoing) -> Text {
+  "\{\"owner\":\"{owner}\",\"company\":\"{company}\",\"percent\":{percent},\"period\":{period}}"
+}
+
+// Adds companies whose names are their codes.
+pub fn Bank.add_companies(self, codes: [Str]) {
+  for code in codes {
+    expect @compliance.put("/companies/{code}", json.object().put("name", code).finish()).status()
+      == 201
+  }
+}
+
+// Adds an entry to the register, and returns its own path.
+pub fn Bank.record(self, path: Str, entry: Str) -> Text {
+  reply = @compliance.post(path, entry)
+  expect reply.status() == 201
+  "{path}/{reply.text_at("id")}"
+}

@@ -1,6 +1,10 @@
 // These tests break each rule in `State.rules` on purpose. The routes never do, so nothing else
 // would notice if a rule were weakened or removed.
-import ./register { Company }
+import time
+import ./periods { Period }
+import ./register { Company, Link }
+
+const ongoing = Period { from: time.date(Moment.epoch()) }
 
 fn bank() -> State {
   var state = State {}
@@ -40,4 +44,7 @@ test "only compliance staff change the register" {
   expected: Text? = if user == "cora" { none } else { "only compliance staff change the register" }
   company = Company { name: "Acme" }
   expect refusal(bank(), user, state => state.register.companies.put("acme", company)) == expected
+
+  link = Link { owner: "acme", company: "bolt", percent: 60, period: ongoing }
+  expect refusal(bank(), user, state => state.register.links.put("1", link)) == expected
 }
