@@ -18,6 +18,17 @@ pub Compliance is verbs.Caller<Text> {
   }
 }
 
+// Writes notes, and sees only their own.
+pub check Analyst { pub readonly caller: SignedIn<Text> }
+
+pub Analyst is verbs.Caller<Text> {
+  checks = ["analyst"]
+  fn admit(take by: SignedIn<Text>, _given: (), edit _tx: NoDatabase) -> Analyst {
+    if role_of(by) is not :analyst { fail wrong_role() }
+    Analyst { caller: by }
+  }
+}
+
 fn role_of(caller: SignedIn<Text>) -> Role {
   database.state().roles.get(caller.id) else fail wrong_role()
 }

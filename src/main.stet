@@ -9,6 +9,7 @@ import server/members
 import server/saved_state
 import ./accounts
 import ./compliance
+import ./drafts
 import ./regions
 import ./state { admin_rank, database }
 
@@ -16,6 +17,7 @@ fn add_routes(edit router: http.Router<Text>) {
   accounts.add_routes(edit router)
   regions.add_routes(edit router)
   compliance.add_routes(edit router)
+  drafts.add_routes(edit router)
   router.health("/healthz", () => true)
 }
 

@@ -83,3 +83,12 @@ pub fn Bank.record(self, path: Str, entry: Str) -> Text {
   expect reply.status() == 201
   "{path}/{reply.text_at("id")}"
 }
+
+pub fn draft(title: Str, body: Str) -> Text {
+  json.object().put("title", title).put("body", body).finish()
+}
+
+// Has the analyst submit a note for every region, and returns its id.
+pub fn Bank.submit(self, body: Str) -> Text {
+  @analyst.post("/notes", draft("Morning note", body)).text_at("id")
+}

@@ -3,6 +3,7 @@ import error
 import json { Json }
 import server/saved_state { Tx }
 import server/store
+import ./library { Note, Notes }
 import ./register { Register }
 import ./terms { Code, Label }
 
@@ -17,8 +18,9 @@ pub data Region { name: Label }
 
 pub type State {
   pub roles: store.Table<Text, Role> = store.Table(),      // by member id
-  pub regions: store.Table<Text, Region> = store.Table(),  // by code
+  pub regions: store.Table<Code, Region> = store.Table(),  // by code
   pub register: Register = Register {},
+  pub notes: Notes = store.Table(),
 }
 
 pub State is store.Tables
@@ -41,7 +43,8 @@ pub State is saved_state.Stored {
 
   // This runs after every change, whichever route made it. If a rule is broken, nothing is saved.
   fn rules(before: State, after: State, edit tx: Tx) {
-    State { roles, regions, register } = after  // A new table won't compile until it's listed here.
+    // A new table won't compile until it's listed here.
+    State { roles, regions, register, notes } = after
 
     given_by_admin = roles.all_changes(before.roles, (_, _, _) => tx.role >= admin_rank)
     tx.guard_rule("only an administrator gives someone a role", given_by_admin)
@@ -57,5 +60,27 @@ pub State is saved_state.Stored {
 
     may_change_register = is_compliance or register.is_same_as(before.register)
     tx.guard_rule("only compliance staff change the register", may_change_register)
+
+    is_analyst = before.roles.get(tx.user_id) is some(:analyst)
+    written_by_author = notes.all_changes(before.notes, (_, old_note, new_note) => {
+      has_same_text(old_note, new_note)
+        or (is_analyst and is_by(old_note, tx.user_id) and is_by(new_note, tx.user_id))
+    })
+
+    tx.guard_rule("only the analyst who wrote a note changes its text", written_by_author)
+
+    is_versioned = notes.all_changes(before.notes, (_, old_note, new_note) => {
+      (some(earlier), some(later)) = (old_note, new_note) else return true
+      has_same_text(earlier, later) or later.version > earlier.version
+    })
+
+    tx.guard_rule("new text has a new version", is_versioned)
   }
 }
+
+fn has_same_text(old_note: Note?, new_note: Note?) -> Bool {
+  (some(a), some(b)) = (old_note, new_note) else return false
+  a.author == b.author and a.version == b.version and a.title == b.title and a.body == b.body
+}
+
+fn is_by(note: Note?, author: Str) -> Bool { note is not some(found) or found.author == author }

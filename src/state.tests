@@ -6,12 +6,23 @@ import ./register { Company, Link }
 
 const ongoing = Period { from: time.date(Moment.epoch()) }
 
+const anns_note = Note {
+  author: "ann",
+  version: 1,
+  title: "Acme",
+  body: "Buy.",
+  submitted_at: Moment.epoch(),
+  pending: ["uk"],
+}
+
 fn bank() -> State {
   var state = State {}
   state.roles.put("ann", :analyst)
+  state.roles.put("al", :analyst)
   state.roles.put("sue", :supervisor)
   state.roles.put("cora", :compliance)
   state.regions.put("uk", Region { name: "United Kingdom" })
+  state.notes.put("n", anns_note)
   state
 }
 
@@ -47,4 +58,23 @@ test "only compliance staff change the register" {
 
   link = Link { owner: "acme", company: "bolt", percent: 60, period: ongoing }
   expect refusal(bank(), user, state => state.register.links.put("1", link)) == expected
+}
+
+test "only the analyst who wrote a note changes its text" {
+  rule = "only the analyst who wrote a note changes its text"
+  revised = Note { ..anns_note, version: 2, body: "Sell." }
+  expect refusal(bank(), "ann", state => state.notes.put("n", revised)) is none
+  expect refusal(bank(), "al", state => state.notes.put("n", Note { ..revised, author: "al" }))
+    == rule
+  expect refusal(bank(), "al", state => state.notes.put("new", anns_note)) == rule
+  expect refusal(bank(), "al", state => state.notes.remove("n")) == rule
+  expect refusal(bank(), "sue", state => state.notes.put("new", Note {
+    ..anns_note,
+    author: "sue",
+  })) == rule
+}
+
+test "new text has a new version" {
+  expect refusal(bank(), "ann", state => state.notes.put("n", Note { ..anns_note, body: "Sell." }))
+    == "new text has a new version"
 }

@@ -11,3 +11,7 @@ pub type Label = Text
   where not it.is_blank() and it.size <= 300, "must be 1 to 300 bytes, and not blank"
 
 pub const max_regions = 250
+
+pub type Regions = List<Code>
+  where 1 <= it.size <= max_regions and Set.of(it).size == it.size,
+    "must list 1 to 250 regions, each once"

@@ -1,0 +1,104 @@
+// The routes by which analysts submit their notes. None of them looks at the register, so neither a
+// reply nor the time that it takes can give a restriction away.
+import codec
+import error
+import json { Json }
+import server/http { Created, Reply, Request, Response }
+import server/verbs { Verbs }
+import ./access { Analyst }
+import ./library { Body, Note, NoteView }
+import ./paging { Page, Wanted }
+import ./state { database, State }
+import ./terms { Code, Label, Regions }
+
+const max_pending_notes = 1_000  // for each analyst
+
+pub fn add_routes(edit router: http.Router<Text>) {
+  router.read("GET /notes", list)
+  router.read("GET /notes/:id", show)
+  router.write("DELETE /notes/:id", withdraw)
+
+  // There's room for the longest body, even if JSON escapes every byte of it.
+  router.with(http.Options { max_body: 1_300_000 }, group => {
+    group.write("POST /notes", submit)
+    group.write("PUT /notes/:id", revise)
+  })
+}
+
+// With no `regions`, it's meant for all that there are.
+data Draft is Json { title: Label, body: Body, regions: Regions? = none }
+
+fn submit(analyst: Analyst, request: Request, draft: Draft) -> Response {
+  // An id from `tx.new_id` has a counter in it, whose gaps would show changes to the register.
+  id = codec.hex(Random.bytes(16))
+  database.write(request, analyst.caller, (state, tx) => {
+    if state.notes.count_by(it => it.pending_author, tx.user_id) >= max_pending_notes {
+      fail error.conflict("you have too many pending notes", code: "too_many_notes")
+    }
+
+    note = note_from(state, draft, tx.user_id, version: 1, now: tx.now)
+    state.notes.insert(id, note)
+    Created(note.view(id)).respond()
+  })
+}
+
+fn revise(analyst: Analyst, request: Request, id: Str, draft: Draft) -> Response {
+  database.write(request, analyst.caller, (state, tx) => {
+    current = own_note(state, tx.user_id, id)
+    if not current.released.is_empty() { fail already_released() }
+
+    note = note_from(state, draft, tx.user_id, version: current.version + 1, now: tx.now)
+    state.notes.put(id, note)
+    http.json_of(200, note.view(id))
+  })
+}
+
+// Withdraws the editions that are pending, and the note itself if none has been released.
+fn withdraw(analyst: Analyst, request: Request, id: Str) -> Response {
+  database.write(request, analyst.caller, (state, tx) => {
+    note = own_note(state, tx.user_id, id)
+    if note.pending.is_empty() { fail already_released() }
+
+    if note.released.is_empty() {
+      state.notes.remove(id)
+    } else {
+      state.notes.put(id, Note { ..note, pending: [] })
+    }
+
+    http.empty(204)
+  })
+}
+
+fn list(analyst: Analyst, request: Request, wanted: Wanted) -> Page<NoteView> {
+  database.read(request, state => {
+    newest_first = state.notes.all_by(it => it.author).under(analyst.caller.id).reversed()
+    Page(newest_first.page(wanted.cursor, wanted.limit, (id, note) => note.summary(id)))
+  })
+}
+
+fn show(analyst: Analyst, id: Str) -> NoteView {
+  own_note(database.state(), analyst.caller.id, id).view(id)
+}
+
+// Another analyst's note gets 404, as if it didn't exist.
+fn own_note(state: State, author: Str, id: Str) -> Note {
+  claim if succeeds { result.author == author }
+
+  note = error.found(state.notes.get(id))
+  if note.author != author { fail error.not_found() }
+  note
+}
+
+fn note_from(state: State, draft: Draft, author: Str, version: Int, now: Moment) -> Note {
+  pending: List<Code> = draft.regions else state.regions.all().keys()
+  state.check_regions("regions", pending)
+  if pending.is_empty() {
+    fail error.conflict("there are no regions yet", code: "no_regions")
+  }
+
+  Note { author, version, title: draft.title, body: draft.body, submitted_at: now, pending }
+}
+
+fn already_released() -> error.Error {
+  error.conflict("what has been released can't be changed", code: "already_released")
+}

@@ -1,0 +1,63 @@
+// The stored notes. Nothing in them depends on a restriction, so a held note is just a pending one.
+import json { Json }
+import server/store
+import ./terms { Code, Label }
+
+pub type Body = Text
+  where not it.is_blank() and it.size <= 200_000, "must be 1 to 200,000 bytes, and not blank"
+
+pub data Note {
+  author: Text,
+  version: Int,  // goes up with each revision, so that a supervisor can say which one they read
+  title: Label,
+  body: Body,
+  submitted_at: Moment,
+  pending: List<Code>,  // the regions that it's meant for, and hasn't been released to
+  released: List<Code> = [],
+}
+
+// A note is pending for as long as any of its editions is.
+pub type Status = pending | released
+pub Status is Json
+
+pub fn Note.status(self) -> Status {
+  if @pending.is_empty() { :released } else { :pending }
+}
+
+pub data NoteIndexes { author: store.Index<(Text, Moment)>, pending_author: store.Index<Text> }
+
+pub NoteIndexes is store.Indexes<Text, Note> {
+  fn add_keys(edit self, _id: Text, note: Note) {
+    @author.add((note.author, note.submitted_at))
+    if note.status() is :pending { @pending_author.add(note.author) }
+  }
+}
+
+pub type Notes = store.Table<Text, Note, store.InMemory, NoteIndexes>
+
+// A note as it's shown to staff. A list leaves out its body.
+pub data NoteView is Json {
+  id: Text,
+  version: Int,
+  title: Text,
+  body: Text?,
+  submitted_at: Moment,
+  status: Status,
+  pending: List<Code>,
+  released: List<Code>,
+}
+
+pub fn Note.summary(self, id: Str) -> NoteView {
+  NoteView {
+    id,
+    version: @version,
+    title: @title,
+    body: none,
+    submitted_at: @submitted_at,
+    status: @status(),
+    pending: @pending,
+    released: @released,
+  }
+}
+
+pub fn Note.view(self, id: Str) -> NoteView { NoteView { ..@summary(id), body: @body } }
