@@ -7,6 +7,7 @@ import server/verbs { Verbs }
 import ./access { Compliance }
 import ./entries { Entry }
 import ./paging { Page, Wanted }
+import ./policy { DisclosureRule, Restriction }
 import ./register { Company, Link }
 import ./state { database, State }
 import ./terms { Code }
@@ -21,6 +22,16 @@ pub fn add_routes(edit router: http.Router<Text>) {
   router.write("POST /links", add_link)
   router.write("PUT /links/:id", replace_link)
   router.write("DELETE /links/:id", remove_link)
+
+  router.read("GET /restrictions", list_restrictions)
+  router.write("POST /restrictions", add_restriction)
+  router.write("PUT /restrictions/:id", replace_restriction)
+  router.write("DELETE /restrictions/:id", remove_restriction)
+
+  router.read("GET /disclosure-rules", list_rules)
+  router.write("POST /disclosure-rules", add_rule)
+  router.write("PUT /disclosure-rules/:id", replace_rule)
+  router.write("DELETE /disclosure-rules/:id", remove_rule)
 }
 
 data CompanyReply is Json { code: Text, company: Flat<Company> }
@@ -64,14 +75,75 @@ fn replace_link(officer: Compliance, request: Request, id: Str, link: Link) -> R
 }
 
 fn remove_link(officer: Compliance, request: Request, id: Str) -> Response {
-  database.write(
-    request,
-    officer.caller,
-    (state, _) => entries.remove(edit state.register.links, id),
-  )
+  database.write(request, officer.caller, (state, _) => {
+    entries.remove(edit state.register.links, id)
+  })
 }
 
 fn check_link(state: State, link: Link) {
   state.register.check_company("owner", link.owner)
   state.register.check_company("company", link.company)
+}
+
+fn list_restrictions(_: Compliance, request: Request, wanted: Wanted) -> Page<Entry<Restriction>> {
+  database.read(request, state => entries.list(state.register.restrictions, wanted))
+}
+
+fn add_restriction(officer: Compliance, request: Request, restriction: Restriction) -> Response {
+  database.write(request, officer.caller, (state, tx) => {
+    check_restriction(state, restriction)
+    entries.add(edit state.register.restrictions, edit tx, restriction)
+  })
+}
+
+fn replace_restriction(
+  officer: Compliance,
+  request: Request,
+  id: Str,
+  restriction: Restriction,
+) -> Response {
+  database.write(request, officer.caller, (state, _) => {
+    check_restriction(state, restriction)
+    entries.overwrite(edit state.register.restrictions, id, restriction)
+  })
+}
+
+fn remove_restriction(officer: Compliance, request: Request, id: Str) -> Response {
+  database.write(request, officer.caller, (state, _) => {
+    entries.remove(edit state.register.restrictions, id)
+  })
+}
+
+fn check_restriction(state: State, restriction: Restriction) {
+  state.register.check_company("company", restriction.company)
+  if restriction.regions is some(regions) { state.check_regions("regions", regions) }
+}
+
+fn list_rules(_: Compliance, request: Request, wanted: Wanted) -> Page<Entry<DisclosureRule>> {
+  database.read(request, state => entries.list(state.register.disclosure_rules, wanted))
+}
+
+fn add_rule(officer: Compliance, request: Request, rule: DisclosureRule) -> Response {
+  database.write(request, officer.caller, (state, tx) => {
+    check_rule(state, rule)
+    entries.add(edit state.register.disclosure_rules, edit tx, rule)
+  })
+}
+
+fn replace_rule(officer: Compliance, request: Request, id: Str, rule: DisclosureRule) -> Response {
+  database.write(request, officer.caller, (state, _) => {
+    check_rule(state, rule)
+    entries.overwrite(edit state.register.disclosure_rules, id, rule)
+  })
+}
+
+fn remove_rule(officer: Compliance, request: Request, id: Str) -> Response {
+  database.write(request, officer.caller, (state, _) => {
+    entries.remove(edit state.register.disclosure_rules, id)
+  })
+}
+
+fn check_rule(state: State, rule: DisclosureRule) {
+  if rule.company is some(company) { state.register.check_company("company", company) }
+  if rule.regions is some(regions) { state.check_regions("regions", regions) }
 }

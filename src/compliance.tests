@@ -1,5 +1,5 @@
 import server/scenarios
-import ./scenes { link, with_bank }
+import ./scenes { deal, disclosure, link, quiet_period, with_bank }
 
 with scenarios
 
@@ -62,6 +62,61 @@ test "a link that makes no sense is refused" {
       link("acme", "bolt", "60", `{"from":"2027-01-02","until":"2027-01-01"}`),
     ] {
       expect bank.compliance.post("/links", bad).status() == 400
+      expect bank.compliance.put(path, bad).status() == 400
+    }
+  })
+}
+
+test "restrictions and disclosure rules are added, replaced and removed" {
+  (table, first, second) = each(
+    ("/restrictions", deal("acme"), quiet_period("acme", ["us"])),
+    (
+      "/disclosure-rules",
+      disclosure("Not advice."),
+      disclosure("We own some.", "acme", 50, ["us"]),
+    ),
+  )
+
+  with_bank(bank => {
+    cora = bank.compliance
+    bank.add_companies(["acme"])
+    path = bank.record(table, first)
+    expect cora.put(path, second).status() == 200
+    expect cora.get(table).json_at("items.0.regions") == `["us"]`
+    expect cora.delete(path).status() == 204
+    expect cora.get(table).int_at("items.size") == 0
+  })
+}
+
+test "a restriction that would miss its mark is refused" {
+  with_bank(bank => {
+    bank.add_companies(["acme"])
+    path = bank.record("/restrictions", deal("acme"))
+    for bad in [
+      deal("nobody"),
+      deal("acme", threshold: 0),
+      deal("acme", threshold: 101),
+      deal("acme").replace(`"threshold":50,`, ""),
+      quiet_period("acme", ["usa"]),
+      quiet_period("acme", some([])),
+      quiet_period("acme", ["us"]).replace("quiet_period", "confidential_deal"),
+    ] {
+      expect bank.compliance.post("/restrictions", bad).status() == 400
+      expect bank.compliance.put(path, bad).status() == 400
+    }
+  })
+}
+
+test "a disclosure rule that would miss its mark is refused" {
+  with_bank(bank => {
+    path = bank.record("/disclosure-rules", disclosure("Not advice."))
+    for bad in [
+      disclosure(" "),
+      disclosure("We own some.", "nobody"),
+      disclosure("We own some.", threshold: 50),
+      disclosure("Not advice.", regions: ["usa"]),
+    ] {
+      expect bank.compliance.post("/disclosure-rules", bad).status() == 400
       expect bank.compliance.put(path, bad).status() == 400
     }
   })

@@ -8,6 +8,7 @@ import server/store
 import ./control { Holdings, Percent, Stake }
 import ./mentions
 import ./periods { Period }
+import ./policy { DisclosureRule, Restriction }
 import ./terms { Code, Label }
 
 pub type Name = Label where not mentions.name_key(it).is_empty(), "must have a letter or a digit"
@@ -37,18 +38,41 @@ pub LinkIndexes is store.Indexes<Text, Link> {
   fn add_keys(edit self, _id: Text, link: Link) { @company.add(link.company) }
 }
 
+pub data RestrictionIndexes { company: store.Index<Text> }
+
+pub RestrictionIndexes is store.Indexes<Text, Restriction> {
+  fn add_keys(edit self, _id: Text, restriction: Restriction) { @company.add(restriction.company) }
+}
+
+const every_note = ""  // In an index, this stands for a rule's company if it has none.
+
+pub data DisclosureRuleIndexes { company: store.Index<Text> }
+
+pub DisclosureRuleIndexes is store.Indexes<Text, DisclosureRule> {
+  fn add_keys(edit self, _id: Text, rule: DisclosureRule) {
+    @company.add(rule.company else every_note)
+  }
+}
+
 // Companies are keyed by their codes, and are never removed. The other tables are keyed by ids.
 pub type Register {
   pub companies: store.Table<Text, Company, store.InMemory, CompanyIndexes> = store.Table(),
   pub links: store.Table<Text, Link, store.InMemory, LinkIndexes> = store.Table(),
+  pub restrictions: store.Table<Text, Restriction, store.InMemory, RestrictionIndexes> =
+    store.Table(),
+  pub disclosure_rules: store.Table<Text, DisclosureRule, store.InMemory, DisclosureRuleIndexes> =
+    store.Table(),
 }
 
 pub Register is store.Tables
 
 pub fn Register.is_same_as(self, before: Register) -> Bool {
-  Register { companies, links } = self  // A new table won't compile until it's listed here.
+  // A new table won't compile until it's listed here.
+  Register { companies, links, restrictions, disclosure_rules } = self
   companies.all_changes(before.companies, (_, _, _) => false)
     and links.all_changes(before.links, (_, _, _) => false)
+    and restrictions.all_changes(before.restrictions, (_, _, _) => false)
+    and disclosure_rules.all_changes(before.disclosure_rules, (_, _, _) => false)
 }
 
 // Refuses a request whose `field` names a company that doesn't exist.

@@ -92,3 +92,37 @@ pub fn draft(title: Str, body: Str) -> Text {
 pub fn Bank.submit(self, body: Str) -> Text {
   @analyst.post("/notes", draft("Morning note", body)).text_at("id")
 }
+
+pub fn deal(company: Str, threshold: Int = 50, period: Str = ongoing) -> Text {
+  restriction("confidential_deal", company, threshold, period)
+    .put("reason", "Project Falcon")
+    .finish()
+}
+
+pub fn quiet_period(company: Str, regions: List<Text>? = none, period: Str = ongoing) -> Text {
+  restriction("quiet_period", company, 50, period).put("regions", regions).finish()
+}
+
+fn restriction(kind: Str, company: Str, threshold: Int, period: Str) -> json.Writer {
+  json.object()
+    .put("kind", kind)
+    .put("company", company)
+    .put("threshold", threshold)
+    .raw("period", period)
+}
+
+pub fn disclosure(
+  text: Str,
+  company: Text? = none,
+  threshold: Int? = none,
+  regions: List<Text>? = none,
+  period: Str = ongoing,
+) -> Text {
+  json.object()
+    .put("text", text)
+    .put("company", company)
+    .put("threshold", threshold)
+    .put("regions", regions)
+    .raw("period", period)
+    .finish()
+}

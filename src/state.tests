@@ -2,9 +2,19 @@
 // would notice if a rule were weakened or removed.
 import time
 import ./periods { Period }
+import ./policy { DisclosureRule, Restriction }
 import ./register { Company, Link }
 
 const ongoing = Period { from: time.date(Moment.epoch()) }
+
+const deal = Restriction {
+  kind: :confidential_deal,
+  company: "acme",
+  threshold: 50,
+  period: ongoing,
+}
+
+const notice = DisclosureRule { text: "Not advice.", period: ongoing }
 
 const anns_note = Note {
   author: "ann",
@@ -58,6 +68,9 @@ test "only compliance staff change the register" {
 
   link = Link { owner: "acme", company: "bolt", percent: 60, period: ongoing }
   expect refusal(bank(), user, state => state.register.links.put("1", link)) == expected
+  expect refusal(bank(), user, state => state.register.restrictions.put("1", deal)) == expected
+  expect refusal(bank(), user, state => state.register.disclosure_rules.put("1", notice))
+    == expected
 }
 
 test "only the analyst who wrote a note changes its text" {

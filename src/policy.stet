@@ -1,0 +1,38 @@
+// What compliance staff say about publishing: what's restricted, and what has to be disclosed.
+// Leaving out `regions` means every region, including any that are added later.
+import json { Json }
+import ./control { Percent }
+import ./periods { Period }
+import ./terms { Code, Label, Regions }
+
+pub type RestrictionKind = confidential_deal | quiet_period
+
+// Holds any note that mentions `company`, or a company that it controls at `threshold`.
+//
+// A deal can't be limited to some regions, since an analyst might guess at it from which editions
+// came out.
+pub data Restriction {
+  kind: RestrictionKind,
+  company: Code,
+  threshold: Percent,
+  regions: Regions? = none,
+  period: Period,
+  reason: Label? = none,
+} where kind is :quiet_period or regions is none, "a confidential deal holds every region"
+
+pub Restriction is Json
+
+pub type Wording = Text
+  where not it.is_blank() and it.size <= 10_000, "must be 1 to 10,000 bytes, and not blank"
+
+// Requires `text` on any note that mentions `company`, or on every note if there's no company. With
+// a `threshold`, it also reaches the companies that `company` controls.
+pub data DisclosureRule {
+  text: Wording,
+  company: Code? = none,
+  threshold: Percent? = none,
+  regions: Regions? = none,
+  period: Period,
+} where company is not none or threshold is none, "a threshold needs a company"
+
+pub DisclosureRule is Json
