@@ -5,6 +5,7 @@ import graph
 import json { Json }
 import time { Date }
 import server/store
+import ./clearance { Facts }
 import ./control { Holdings, Percent, Stake }
 import ./mentions
 import ./periods { Period }
@@ -85,8 +86,24 @@ pub fn Register.check_company(self, field: Str, code: Str) {
   }
 }
 
+// Gathers what may bear on a note with these texts. Only a rule about a company that's mentioned,
+// or about one of its owners, can reach the note, so the rest of the register isn't read.
+pub fn Register.facts_about(self, texts: [Str], day: Date) -> Facts {
+  mentioned = @mentioned_in(texts)
+  holdings = @holdings_above(mentioned.keys(), day)
+  var restrictions = List<(Text, Restriction)>()
+  var rules = @disclosure_rules.all_with_key(it => it.company, every_note).to_list()
+  for company in mentioned.union(Set.of(holdings.keys())) {
+    restrictions.append(@restrictions.all_with_key(it => it.company, company).to_list())
+    rules.append(@disclosure_rules.all_with_key(it => it.company, company).to_list())
+  }
+
+  rules.sort_by(((id, _)) => id[..])  // the order in which they were added
+  Facts { day, mentioned, holdings, restrictions, rules: rules.map(((_, rule)) => rule) }
+}
+
 // Returns the codes of the companies that any of these texts mentions.
-pub fn Register.mentioned_in(self, texts: [Str]) -> Set<Text> {
+fn Register.mentioned_in(self, texts: [Str]) -> Set<Text> {
   var codes = Set<Text>()
   for text in texts {
     for key in mentions.candidate_keys(text, run => @begins_a_name(run)) {
@@ -103,7 +120,7 @@ fn Register.begins_a_name(self, run: Str) -> Bool {
 
 // Returns the stakes that are held on `day` in these companies, in their owners, and so on upward.
 // No other stake has a bearing on who controls them.
-pub fn Register.holdings_above(self, companies: [Text], day: Date) -> Holdings {
+fn Register.holdings_above(self, companies: [Text], day: Date) -> Holdings {
   var holdings = Map<Text, List<Stake>>()
   for company in graph.reachable(companies, code => @links_to(code, day).map(link => link.owner)) {
     for link in @links_to(company, day) {

@@ -1,3 +1,6 @@
+import ./control { Percentage }
+import ./terms
+
 fn register_of(companies: [(Str, Company)]) -> Register {
   var register = Register {}
   for (code, company) in companies { register.companies.put(code, company) }
@@ -45,4 +48,137 @@ test "only the stakes above a company, on the day, are gathered" {
   expect register.holdings_above(["c"], march(4)).keys() == []
   expect register.holdings_above(["c"], march(9)).keys() == ["b", "a"]
   expect register.holdings_above(["c"], march(10)).keys() == ["b"]
+}
+
+// The rest of this file compares clearance with a slow model, in a world that's small enough for
+// links, rules and mentions to meet often.
+type Firm = acme | bolt | crux | dune | echo
+type Share = Int where 1 <= it <= 4  // in quarters
+type Day = Int where 1 <= it <= 3
+type Days = always | from(Day) | until(Day) | only(Day)
+type Area = everywhere | uk | us
+type Notice = first | second | third
+
+data World {
+  links: List<(Firm, Firm, Share, Days)>,
+  restrictions: List<(Firm, Share, Area, Days)>,
+  rules: List<(Notice, (Firm, Share?)?, Area, Days)>,
+}
+
+fn Days.period(self) -> Period {
+  match self {
+    :always => Period { from: march(1) }
+    :from(day) => Period { from: march(day) }
+    :until(day) => Period { from: march(1), until: march(day) }
+    :only(day) => Period { from: march(day), until: march(day) }
+  }
+}
+
+fn Area.regions(self) -> terms.Regions? {
+  if self is :everywhere { none } else { some([@name]) }
+}
+
+fn percent_of(share: Share) -> Percent { Percentage.units(share * 250_000) }
+
+fn World.register(self) -> Register {
+  var register = Register {}
+  for firm in Firm.all {
+    register.companies.put(firm.name, Company { name: firm.name })
+  }
+
+  for id, (owner, firm, share, days) in @links {
+    if owner == firm { continue }  // The service refuses these, and they'd change nothing.
+    link = Link {
+      owner: owner.name,
+      company: firm.name,
+      percent: percent_of(share),
+      period: days.period(),
+    }
+
+    register.links.put("{id}", link)
+  }
+
+  for id, (firm, share, area, days) in @restrictions {
+    restriction = Restriction {
+      kind: if area is :everywhere { :confidential_deal } else { :quiet_period },
+      company: firm.name,
+      threshold: percent_of(share),
+      regions: area.regions(),
+      period: days.period(),
+    }
+
+    register.restrictions.put("{id}", restriction)
+  }
+
+  for id, (notice, subject, area, days) in @rules {
+    var rule = DisclosureRule { text: notice.name, regions: area.regions(), period: days.period() }
+    if subject is some((firm, share)) {
+      rule = DisclosureRule { ..rule, company: firm.name, threshold: share.map(n => percent_of(n)) }
+    }
+
+    register.disclosure_rules.put(id.zero_pad(9), rule)
+  }
+
+  register
+}
+
+fn Days.has(self, day: Day) -> Bool {
+  match self {
+    :always => true
+    :from(first) => day >= first
+    :until(last) => day <= last
+    :only(one) => day == one
+  }
+}
+
+fn World.reaches(self, head: Firm, threshold: Share, mentioned: [Firm], day: Day) -> Bool {
+  var group: List<Firm> = [head]
+  for _ in Firm.all {
+    for firm in Firm.all {
+      held = @links.sum(((owner, owned, share, days)) => {
+        if owned == firm and group.has(owner) and days.has(day) { Int(share) } else { 0 }
+      })
+
+      if held >= threshold { group.push_unique(firm) }
+    }
+  }
+
+  mentioned.any(firm => group.has(firm))
+}
+
+fn World.verdict(self, mentioned: [Firm], region: Area, day: Day) -> clearance.Verdict {
+  for (firm, share, area, days) in @restrictions {
+    if area is not :everywhere and area != region { continue }
+    if days.has(day) and @reaches(firm, share, mentioned, day) { return :held }
+  }
+
+  var texts = List<Text>()
+  for (notice, subject, area, days) in @rules {
+    is_about_it = match subject {
+      none => true
+      some((firm, none)) => mentioned.has(firm)
+      some((firm, some(share))) => @reaches(firm, share, mentioned, day)
+    }
+
+    if is_about_it and days.has(day) and (area is :everywhere or area == region) {
+      texts.push_unique(notice.name)
+    }
+  }
+
+  :cleared(texts)
+}
+
+test "clearance agrees with a slow model" (world: World) {
+  register = world.register()
+  for in_title in Firm.all {
+    for in_body in Firm.all {
+      for day in 1..=3 {
+        findings =
+          register.facts_about(["On {in_title}", "We like {in_body}."], march(day)).findings()
+        for region in [Area.uk, Area.us] {
+          expect findings.verdict(region.name) == world.verdict([in_title, in_body], region, day)
+        }
+      }
+    }
+  }
 }

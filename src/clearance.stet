@@ -1,0 +1,144 @@
+// Decides which regions may receive a note, and with which disclosures.
+import time { Date }
+import unicode
+import ./control { Holdings, Percent, Percentage }
+import ./policy { DisclosureRule, Restriction }
+import ./terms { Code, Regions }
+
+// What the register says that may bear on one note.
+pub data Facts {
+  day: Date,
+  mentioned: Set<Text>,  // by company code
+  holdings: Holdings,
+  restrictions: List<(Text, Restriction)>,  // with their ids
+  rules: List<DisclosureRule>,
+}
+
+// The restrictions and rules that do apply to it, in at least one region.
+pub data Findings { restrictions: List<(Text, Restriction)>, rules: List<DisclosureRule> }
+
+pub type Verdict = held | cleared(disclosures: List<Text>)
+
+pub fn Facts.findings(self) -> Findings {
+  claim every entry in @restrictions {
+    if @is_restricted_by(entry.1) { result.restrictions.has(entry) }
+  }
+
+  claim every entry in result.restrictions {
+    @restrictions.has(entry) and @is_restricted_by(entry.1)
+  }
+
+  claim every rule in @rules {
+    if @is_subject_to(rule) { result.rules.has(rule) }
+  }
+
+  claim every rule in result.rules { @rules.has(rule) and @is_subject_to(rule) }
+
+  Findings {
+    restrictions: @restrictions.filter(entry => @is_restricted_by(entry.1)),
+    rules: @rules.filter(rule => @is_subject_to(rule)),
+  }
+}
+
+fn Facts.is_restricted_by(self, restriction: Restriction) -> Bool {
+  restriction.period.includes(@day) and @touches_group(restriction.company, restriction.threshold)
+}
+
+fn Facts.is_subject_to(self, rule: DisclosureRule) -> Bool {
+  claim result
+    == (rule.period.includes(@day) and match (rule.company, rule.threshold) {
+      (none, _) => true
+      (some(head), none) => @mentioned.has(head)
+      (some(head), some(percent)) => @touches_group(head, percent)
+    })
+
+  if not rule.period.includes(@day) { return false }
+  company = rule.company else return true
+  threshold = rule.threshold else return @mentioned.has(company)
+  @touches_group(company, threshold)
+}
+
+fn Facts.touches_group(self, head: Text, threshold: Percent) -> Bool {
+  claim if control.group_of(@holdings, head, threshold) returns group {
+    result == any company in group { @mentioned.has(company) }
+  }
+
+  if @mentioned.has(head) { return true }
+  control.group_of(@holdings, head, threshold).any(company => @mentioned.has(company))
+}
+
+pub fn Findings.verdict(self, region: Code) -> Verdict {
+  claim (result is :held) == any entry in @restrictions { is_for(entry.1.regions, region) }
+
+  // Each required disclosure appears exactly once, and nothing else does.
+  claim if result is :cleared(disclosures) {
+    every rule in @rules {
+      if is_for(rule.regions, region) {
+        disclosures.count(text => wording(text) == wording(rule.text)) == 1
+      }
+    }
+  }
+
+  claim if result is :cleared(disclosures) {
+    every text in disclosures {
+      any rule in @rules { rule.text == text and is_for(rule.regions, region) }
+    }
+  }
+
+  if @restrictions.any(entry => covers(entry.1.regions, region)) { return :held }
+
+  :cleared(
+    without_repeats(
+      @rules.filter(rule => covers(rule.regions, region)).map<Text>(rule => rule.text)
+    )
+  )
+}
+
+spec fn is_for(regions: Regions?, region: Code) -> Bool {
+  match regions {
+    none => true
+    some(listed) => any code in listed { code == region }
+  }
+}
+
+fn covers(regions: Regions?, region: Code) -> Bool {
+  regions is not some(listed) or listed.has(region)
+}
+
+// Keeps the first of the texts that have the same wording.
+fn without_repeats(texts: [Text]) -> List<Text> {
+  claim every text in texts { result.count(kept => wording(kept) == wording(text)) == 1 }
+  claim every kept in result { texts.has(kept) }
+
+  var distinct = List<Text>(), seen = Set<Text>()
+  for at, text in texts {
+    invariant every key: Text {
+      distinct.count(kept => wording(kept) == key) == if seen.has(key) { 1 } else { 0 }
+    }
+
+    invariant every earlier in texts[..at] { seen.has(wording(earlier)) }
+
+    if seen.add(wording(text)) { distinct.push(text) }
+  }
+
+  distinct
+}
+
+// Two disclosures are the same if they differ only in case and spacing.
+fn wording(text: Str) -> Text { unicode.name_key(unicode.words(text).join(" ")) }
+
+// The harm: while the bank advises on a deal, a note about the company or one that it owns outright
+// comes out somewhere. That can't happen, whatever the threshold and the other rules are.
+pub proof fn no_note_on_a_deal_gets_out(
+  facts: Facts,
+  id: Text,
+  deal: Restriction,
+  company: Text,
+  region: Code,
+) {
+  require facts.restrictions.has((id, deal)) and deal.kind is :confidential_deal
+  require deal.period.includes(facts.day) and facts.mentioned.has(company)
+  require company == deal.company
+    or control.held_by(facts.holdings, [deal.company], company) >= Percentage(100).units
+  claim facts.findings().verdict(region) is :held
+}
