@@ -29,6 +29,17 @@ pub Analyst is verbs.Caller<Text> {
   }
 }
 
+// Reads every analyst's notes, and sees whether they're cleared.
+pub check Reviewer {}
+
+pub Reviewer is verbs.Caller<Text> {
+  checks = ["supervisor or compliance"]
+  fn admit(take by: SignedIn<Text>, _given: (), edit _tx: NoDatabase) -> Reviewer {
+    if role_of(by) is not :supervisor | :compliance { fail wrong_role() }
+    Reviewer {}
+  }
+}
+
 fn role_of(caller: SignedIn<Text>) -> Role {
   database.state().roles.get(caller.id) else fail wrong_role()
 }

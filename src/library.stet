@@ -24,11 +24,16 @@ pub fn Note.status(self) -> Status {
   if @pending.is_empty() { :released } else { :pending }
 }
 
-pub data NoteIndexes { author: store.Index<(Text, Moment)>, pending_author: store.Index<Text> }
+pub data NoteIndexes {
+  author: store.Index<(Text, Moment)>,
+  status: store.Index<(Text, Moment)>,
+  pending_author: store.Index<Text>,
+}
 
 pub NoteIndexes is store.Indexes<Text, Note> {
   fn add_keys(edit self, _id: Text, note: Note) {
     @author.add((note.author, note.submitted_at))
+    @status.add((note.status().name, note.submitted_at))
     if note.status() is :pending { @pending_author.add(note.author) }
   }
 }

@@ -11,6 +11,7 @@ import ./accounts
 import ./compliance
 import ./drafts
 import ./regions
+import ./reviews
 import ./state { admin_rank, database }
 
 fn add_routes(edit router: http.Router<Text>) {
@@ -18,6 +19,7 @@ fn add_routes(edit router: http.Router<Text>) {
   regions.add_routes(edit router)
   compliance.add_routes(edit router)
   drafts.add_routes(edit router)
+  reviews.add_routes(edit router)
   router.health("/healthz", () => true)
 }
 

@@ -126,3 +126,16 @@ pub fn disclosure(
     .raw("period", period)
     .finish()
 }
+
+// Returns the regions in which the supervisor sees a note held.
+pub fn Bank.held_regions(self, id: Str) -> List<Text> {
+  review = @supervisor.get("/reviews/{id}")
+  var held = List<Text>()
+  for i in 0..review.int_at("clearance.size") {
+    if review.text_at("clearance.{i}.status") == "held" {
+      held.push(review.text_at("clearance.{i}.region"))
+    }
+  }
+
+  held
+}

@@ -3,7 +3,9 @@ import error
 import json { Json }
 import server/saved_state { Tx }
 import server/store
+import ./clearance { Facts }
 import ./library { Note, Notes }
+import ./periods
 import ./register { Register }
 import ./terms { Code, Label }
 
@@ -36,6 +38,10 @@ pub fn State.check_regions(self, field: Str, codes: [Code]) {
       field,
     )
   }
+}
+
+pub fn State.facts_about(self, note: Note, now: Moment) -> Facts {
+  @register.facts_about([note.title, note.body], periods.london_day(now))
 }
 
 pub State is saved_state.Stored {

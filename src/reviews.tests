@@ -1,0 +1,87 @@
+import server/scenarios { day, wait }
+import ./scenes { deal, disclosure, draft, link, quiet_period, with_bank }
+
+with scenarios
+
+test "a deal holds notes on the company and on what it controls" {
+  with_bank(bank => {
+    bank.add_companies(["parent", "acme", "bolt", "crux", "dune"])
+    for (owner, company, percent) in [
+      ("parent", "acme", "100"),
+      ("acme", "bolt", "50"),
+      ("bolt", "crux", "51"),
+      ("acme", "dune", "49.9999"),
+    ] {
+      _ = bank.record("/links", link(owner, company, percent))
+    }
+
+    _ = bank.record("/restrictions", deal("acme", threshold: 50))
+    for company in ["Acme", "Bolt", "Crux"] {
+      expect bank.held_regions(bank.submit("Buy {company}.")) == ["uk", "us"]
+    }
+
+    for company in ["Parent", "Dune", "gold"] {
+      expect bank.held_regions(bank.submit("Buy {company}.")) == []
+    }
+
+    in_title = bank.analyst.post("/notes", draft("Crux’s year", "Buy.")).text_at("id")
+    expect bank.held_regions(in_title) == ["uk", "us"]
+  })
+}
+
+test "a quiet period holds only its regions, and only on its days" {
+  with_bank(bank => {
+    bank.add_companies(["acme"])
+    _ = bank.record(
+      "/restrictions",
+      quiet_period("acme", ["us"], `{"from":"2027-03-02","until":"2027-03-03"}`),
+    )
+    id = bank.submit("Buy Acme.")
+    for is_quiet in [false, true, true, false] {
+      expect bank.held_regions(id) == if is_quiet { ["us"] } else { [] }
+      wait(day)
+    }
+  })
+}
+
+test "an alias that's added after a note was submitted counts" {
+  with_bank(bank => {
+    bank.add_companies(["acme"])
+    _ = bank.record("/restrictions", deal("acme"))
+    id = bank.submit("Buy ACM.L.")
+    expect bank.held_regions(id) == []
+    expect bank.compliance.put("/companies/acme", `{"name":"Acme","aliases":["ACM.L"]}`).status()
+      == 200
+    expect bank.held_regions(id) == ["uk", "us"]
+  })
+}
+
+test "a supervisor sees the disclosures, and only compliance staff see why a note is held" {
+  with_bank(bank => {
+    bank.add_companies(["acme", "bolt"])
+    _ = bank.record("/disclosure-rules", disclosure("Not advice."))
+    path = bank.record("/restrictions", quiet_period("acme", ["us"]))
+    id = bank.submit("Bolt over Acme.")
+
+    review = bank.supervisor.get("/reviews/{id}")
+    expect review.text_at("author") == "ann" and review.text_at("body") == "Bolt over Acme."
+    expect review.json_at("clearance")
+      == `[{"region":"uk","status":"cleared","disclosures":["Not advice."]},{"region":"us","status":"held"}]`
+    expect bank.supervisor.get("/reviews/{id}/findings").status() == 403
+
+    findings = bank.compliance.get("/reviews/{id}/findings")
+    expect findings.json_at("mentions") == `["acme","bolt"]`
+    expect "/restrictions/{findings.text_at("restrictions.0.id")}" == path
+  })
+}
+
+test "the queue has pending notes, oldest first" {
+  with_bank(bank => {
+    first = bank.submit("Buy.")
+    wait(1s)
+    second = bank.submit("Sell.")
+    queue = bank.supervisor.get("/reviews")
+    expect queue.text_at("items.0.id") == first and queue.text_at("items.1.id") == second
+    expect bank.supervisor.get("/reviews?status=released").int_at("items.size") == 0
+  })
+}
