@@ -29,6 +29,17 @@ pub Analyst is verbs.Caller<Text> {
   }
 }
 
+// Releases notes.
+pub check Supervisor { pub readonly caller: SignedIn<Text> }
+
+pub Supervisor is verbs.Caller<Text> {
+  checks = ["supervisor"]
+  fn admit(take by: SignedIn<Text>, _given: (), edit _tx: NoDatabase) -> Supervisor {
+    if role_of(by) is not :supervisor { fail wrong_role() }
+    Supervisor { caller: by }
+  }
+}
+
 // Reads every analyst's notes, and sees whether they're cleared.
 pub check Reviewer {}
 

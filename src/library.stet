@@ -1,4 +1,4 @@
-// The stored notes. Nothing in them depends on a restriction, so a held note is just a pending one.
+// The stored notes and editions. No hold is recorded in them, so a held note is just a pending one.
 import json { Json }
 import server/store
 import ./terms { Code, Label }
@@ -39,6 +39,11 @@ pub NoteIndexes is store.Indexes<Text, Note> {
 }
 
 pub type Notes = store.Table<Text, Note, store.InMemory, NoteIndexes>
+
+// A note's release to one region, with the disclosures that were required there at the time.
+pub data Edition { released_by: Text, released_at: Moment, disclosures: List<Text> }
+
+pub type Editions = store.Table<(Text, Code), Edition>  // by note and region
 
 // A note as it's shown to staff. A list leaves out its body.
 pub data NoteView is Json {

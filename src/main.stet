@@ -11,6 +11,7 @@ import ./accounts
 import ./compliance
 import ./drafts
 import ./regions
+import ./releases
 import ./reviews
 import ./state { admin_rank, database }
 
@@ -20,6 +21,7 @@ fn add_routes(edit router: http.Router<Text>) {
   compliance.add_routes(edit router)
   drafts.add_routes(edit router)
   reviews.add_routes(edit router)
+  releases.add_routes(edit router)
   router.health("/healthz", () => true)
 }
 

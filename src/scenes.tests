@@ -139,3 +139,10 @@ pub fn Bank.held_regions(self, id: Str) -> List<Text> {
 
   held
 }
+
+pub fn Bank.release(self, id: Str, regions: List<Text>, version: Int = 1) -> Reply {
+  @supervisor.post(
+    "/reviews/{id}/release",
+    json.object().put("version", version).put("regions", regions).finish(),
+  )
+}

@@ -4,7 +4,7 @@ import json { Json }
 import server/saved_state { Tx }
 import server/store
 import ./clearance { Facts }
-import ./library { Note, Notes }
+import ./library { Editions, Note, Notes }
 import ./periods
 import ./register { Register }
 import ./terms { Code, Label }
@@ -23,6 +23,7 @@ pub type State {
   pub regions: store.Table<Code, Region> = store.Table(),  // by code
   pub register: Register = Register {},
   pub notes: Notes = store.Table(),
+  pub editions: Editions = store.Table(),
 }
 
 pub State is store.Tables
@@ -50,7 +51,7 @@ pub State is saved_state.Stored {
   // This runs after every change, whichever route made it. If a rule is broken, nothing is saved.
   fn rules(before: State, after: State, edit tx: Tx) {
     // A new table won't compile until it's listed here.
-    State { roles, regions, register, notes } = after
+    State { roles, regions, register, notes, editions } = after
 
     given_by_admin = roles.all_changes(before.roles, (_, _, _) => tx.role >= admin_rank)
     tx.guard_rule("only an administrator gives someone a role", given_by_admin)
@@ -81,7 +82,45 @@ pub State is saved_state.Stored {
     })
 
     tx.guard_rule("new text has a new version", is_versioned)
+
+    is_supervisor = before.roles.get(tx.user_id) is some(:supervisor)
+    released_by_supervisor = editions.all_changes(before.editions, ((id, region), _, _) => {
+      is_supervisor and before.is_pending(id, region) and not after.is_pending(id, region)
+    })
+
+    tx.guard_rule(
+      "only a supervisor releases an edition, and only one that's pending",
+      released_by_supervisor,
+    )
+
+    stays_as_released = editions.all_old_rows(before.editions, _ => false)
+      and notes.all_changes(before.notes, (id, old_note, new_note) => {
+        editions.count_under(id) == 0 or has_same_text(old_note, new_note)
+      })
+
+    tx.guard_rule("what has been released never changes", stays_as_released)
+
+    // By the rules above, a new edition comes with a change to its note.
+    is_cleared = notes.all_changes(before.notes, (id, _, note) => {
+      note is not some(changed) or after.has_cleared_new_editions(before, id, changed, tx.now)
+    })
+
+    tx.guard_rule("an edition is cleared as it's released, and has its disclosures", is_cleared)
   }
+}
+
+fn State.is_pending(self, id: Str, region: Code) -> Bool {
+  @notes.get(id) is some(note) and note.pending.has(region)
+}
+
+fn State.has_cleared_new_editions(self, before: State, id: Str, note: Note, now: Moment) -> Bool {
+  // An analyst's change ends here, without a look at the register.
+  if @editions.count_under(id) == before.editions.count_under(id) { return true }
+
+  findings = @facts_about(note, now).findings()
+  @editions.all().under(id).to_list().all(((key, edition)) => {
+    before.editions.has(key) or findings.verdict(key.1) == :cleared(edition.disclosures)
+  })
 }
 
 fn has_same_text(old_note: Note?, new_note: Note?) -> Bool {

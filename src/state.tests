@@ -1,6 +1,7 @@
 // These tests break each rule in `State.rules` on purpose. The routes never do, so nothing else
 // would notice if a rule were weakened or removed.
 import time
+import ./library { Edition }
 import ./periods { Period }
 import ./policy { DisclosureRule, Restriction }
 import ./register { Company, Link }
@@ -90,4 +91,55 @@ test "only the analyst who wrote a note changes its text" {
 test "new text has a new version" {
   expect refusal(bank(), "ann", state => state.notes.put("n", Note { ..anns_note, body: "Sell." }))
     == "new text has a new version"
+}
+
+fn release(edit state: State, region: Code, disclosures: List<Text> = []) {
+  state.editions.put(("n", region), Edition {
+    released_by: "sue",
+    released_at: Moment.epoch(),
+    disclosures,
+  })
+
+  state.notes.put("n", Note { ..anns_note, pending: [], released: [region] })
+}
+
+test "only a supervisor releases an edition, and only one that's pending" {
+  rule = "only a supervisor releases an edition, and only one that's pending"
+  expect refusal(bank(), "sue", state => release(edit state, "uk")) is none
+  expect refusal(bank(), each("ann", "cora", "root"), state => release(edit state, "uk")) == rule
+  expect refusal(bank(), "sue", state => release(edit state, "us")) == rule
+  expect refusal(bank(), "sue", state => {
+    release(edit state, "uk")
+    state.notes.put("n", anns_note)
+  }) == rule
+}
+
+test "what has been released never changes" {
+  rule = "what has been released never changes"
+  var before = bank()
+  release(edit before, "uk")
+  expect refusal(before, "ann", state => state.notes.put("n", Note {
+    ..anns_note,
+    version: 2,
+    body: "Sell.",
+  })) == rule
+
+  expect refusal(before, "ann", state => state.notes.remove("n")) == rule
+
+  before.notes.put("n", anns_note)
+  expect refusal(before, "sue", state => release(edit state, "uk", ["Changed."])) == rule
+}
+
+test "an edition is cleared as it's released, and has its disclosures" {
+  rule = "an edition is cleared as it's released, and has its disclosures"
+  var before = bank()
+  before.register.disclosure_rules.put("1", notice)
+  expect refusal(before, "sue", state => release(edit state, "uk", [notice.text])) is none
+  expect refusal(before, "sue", state => release(edit state, "uk", [])) == rule
+  expect refusal(before, "sue", state => release(edit state, "uk", [notice.text, notice.text]))
+    == rule
+
+  before.register.companies.put("acme", Company { name: "Acme" })
+  before.register.restrictions.put("1", deal)
+  expect refusal(before, "sue", state => release(edit state, "uk", [notice.text])) == rule
 }

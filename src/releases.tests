@@ -1,0 +1,81 @@
+import tasks
+import server/scenarios { day, wait }
+import ./scenes { deal, draft, link, quiet_period, with_bank }
+
+with scenarios
+
+test "clearance is checked again at release" {
+  with_bank(bank => {
+    bank.add_companies(["acme", "bolt"])
+    restriction = bank.record("/restrictions", deal("acme"))
+    id = bank.submit("Buy Bolt.")
+    expect bank.held_regions(id) == []
+
+    _ = bank.record("/links", link("acme", "bolt", "75"))
+    expect bank.release(id, ["uk"]).text_at("error") == "held"
+    expect bank.analyst.get("/notes/{id}").text_at("status") == "pending"
+
+    expect bank.compliance.delete(restriction).status() == 204
+    expect bank.release(id, ["uk", "us"]).status() == 200
+    expect bank.analyst.get("/notes/{id}").text_at("status") == "released"
+    expect bank.supervisor.get("/reviews").int_at("items.size") == 0
+    expect bank.supervisor.get("/reviews?status=released").text_at("items.0.id") == id
+  })
+}
+
+test "a release is all or nothing, and a held region can follow later" {
+  with_bank(bank => {
+    bank.add_companies(["acme"])
+    _ = bank.record(
+      "/restrictions",
+      quiet_period("acme", ["us"], `{"from":"2027-03-01","until":"2027-03-01"}`),
+    )
+    id = bank.submit("Buy Acme.")
+    expect bank.release(id, ["uk", "us"]).text_at("error") == "held"
+    expect bank.release(id, ["uk"]).json_at("pending") == `["us"]`
+    expect bank.release(id, ["uk"]).text_at("error") == "not_pending"
+    expect bank.release(id, ["eu"]).text_at("error") == "not_pending"
+
+    wait(day)
+    expect bank.release(id, ["us"]).json_at("released") == `["uk","us"]`
+  })
+}
+
+test "a supervisor releases only the version that they read" {
+  with_bank(bank => {
+    id = bank.submit("Buy.")
+    expect bank.analyst.put("/notes/{id}", draft("Morning note", "Sell.")).status() == 200
+    expect bank.release(id, ["uk"], version: 1).text_at("error") == "wrong_version"
+    expect bank.release(id, ["uk"], version: 2).status() == 200
+  })
+}
+
+test "after a release, the analyst can only withdraw what's still pending" {
+  with_bank(bank => {
+    id = bank.submit("Buy.")
+    expect bank.release(id, ["uk"]).status() == 200
+    expect bank.analyst.put("/notes/{id}", draft("Morning note", "Sell.")).text_at("error")
+      == "already_released"
+    expect bank.analyst.delete("/notes/{id}").status() == 204
+    expect bank.analyst.get("/notes/{id}").json_at("released") == `["uk"]`
+    expect bank.release(id, ["us"]).text_at("error") == "not_pending"
+    expect bank.analyst.delete("/notes/{id}").text_at("error") == "already_released"
+  })
+}
+
+test "when two releases and a revision race, exactly one succeeds" {
+  with_bank(bank => {
+    id = bank.submit("Buy.")
+    statuses = simulate(only: [], () => tasks.map_index(3, i => {
+      if i == 0 {
+        bank.analyst.put("/notes/{id}", draft("Morning note", "Sell.")).status()
+      } else {
+        bank.release(id, ["uk"]).status()
+      }
+    }))
+
+    expect statuses.sorted() == [200, 409, 409]
+    expect bank.analyst.get("/notes/{id}").text_at("body")
+      == if statuses[0] == 200 { "Sell." } else { "Buy." }
+  })
+}
