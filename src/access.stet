@@ -3,6 +3,7 @@ import error
 import server/http { SignedIn }
 import server/verbs { NoDatabase }
 import ./state { database, Role }
+import ./terms { Code }
 
 // Manages accounts, and can read nothing else.
 pub type Admin = http.Staff<Text>
@@ -48,6 +49,17 @@ pub Reviewer is verbs.Caller<Text> {
   fn admit(take by: SignedIn<Text>, _given: (), edit _tx: NoDatabase) -> Reviewer {
     if role_of(by) is not :supervisor | :compliance { fail wrong_role() }
     Reviewer {}
+  }
+}
+
+// Reads the editions of one region.
+pub check Client { pub readonly region: Code }
+
+pub Client is verbs.Caller<Text> {
+  checks = ["client"]
+  fn admit(take by: SignedIn<Text>, _given: (), edit _tx: NoDatabase) -> Client {
+    :client(region) = role_of(by) else fail wrong_role()
+    Client { region }
   }
 }
 

@@ -43,7 +43,16 @@ pub type Notes = store.Table<Text, Note, store.InMemory, NoteIndexes>
 // A note's release to one region, with the disclosures that were required there at the time.
 pub data Edition { released_by: Text, released_at: Moment, disclosures: List<Text> }
 
-pub type Editions = store.Table<(Text, Code), Edition>  // by note and region
+pub data EditionIndexes { region: store.Index<(Text, Moment)> }
+
+pub EditionIndexes is store.Indexes<(Text, Code), Edition> {
+  fn add_keys(edit self, key: (Text, Code), edition: Edition) {
+    @region.add((key.1, edition.released_at))
+  }
+}
+
+// An edition's key is its note's id and its region.
+pub type Editions = store.Table<(Text, Code), Edition, store.InMemory, EditionIndexes>
 
 // A note as it's shown to staff. A list leaves out its body.
 pub data NoteView is Json {

@@ -10,6 +10,7 @@ import server/saved_state
 import ./accounts
 import ./compliance
 import ./drafts
+import ./editions
 import ./regions
 import ./releases
 import ./reviews
@@ -22,6 +23,7 @@ fn add_routes(edit router: http.Router<Text>) {
   drafts.add_routes(edit router)
   reviews.add_routes(edit router)
   releases.add_routes(edit router)
+  editions.add_routes(edit router)
   router.health("/healthz", () => true)
 }
 

@@ -1,0 +1,56 @@
+// The routes by which clients read the editions of their own region.
+import error
+import json { Json }
+import server/http { Request }
+import server/verbs { Verbs }
+import ./access { Client }
+import ./library { Edition, Note }
+import ./paging { Page, Wanted }
+import ./state { database, State }
+import ./terms { Code }
+
+pub fn add_routes(edit router: http.Router<Text>) {
+  router.read("GET /editions", list)
+  router.read("GET /editions/:id", show)
+}
+
+// `id` is the note's.
+data Headline is Json { id: Text, title: Text, released_at: Moment }
+
+fn list(client: Client, request: Request, wanted: Wanted) -> Page<Headline> {
+  database.read(request, state => {
+    newest_first = state.editions.all_by(it => it.region).under(client.region).reversed()
+    Page(newest_first.page(wanted.cursor, wanted.limit, ((id, _), edition) => {
+      Headline { id, title: released_note(state, id).title, released_at: edition.released_at }
+    }))
+  })
+}
+
+data Published is Json {
+  id: Text,
+  region: Text,
+  title: Text,
+  body: Text,
+  disclosures: List<Text>,
+  released_at: Moment,
+}
+
+fn show(client: Client, id: Str) -> Published {
+  error.found(published(database.state(), id, client.region))
+}
+
+// A note that's pending or held in this region looks like one that doesn't exist.
+fn published(state: State, id: Text, region: Code) -> Published? {
+  claim (result is none) == (state.editions.row((id, region)) is none)
+  claim if result is some(shown) {
+    state.editions.row((id, region))?.disclosures == shown.disclosures
+  }
+
+  Edition { released_at, disclosures, .. } = try state.editions.get((id, region))
+  Note { title, body, .. } = released_note(state, id)
+  Published { id, region, title, body, disclosures, released_at }
+}
+
+fn released_note(state: State, id: Str) -> Note {
+  state.notes.get(id) else panic("a note that has an edition is never removed")
+}
