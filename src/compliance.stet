@@ -38,61 +38,61 @@ data CompanyReply is Json { code: Text, company: Flat<Company> }
 
 fn list_companies(_: Compliance, request: Request, wanted: Wanted) -> Page<CompanyReply> {
   database.read(request, state => {
-    Page(state.register.companies.all().page(wanted.cursor, wanted.limit, (code, company) => {
+    Page(state.register().companies.all().page(wanted.cursor, wanted.limit, (code, company) => {
       CompanyReply { code, company: Flat(company) }
     }))
   })
 }
 
 fn show_company(_: Compliance, code: Code) -> CompanyReply {
-  CompanyReply { code, company: Flat(error.found(database.state().register.companies.get(code))) }
+  CompanyReply { code, company: Flat(error.found(database.state().register().companies.get(code))) }
 }
 
 fn save_company(officer: Compliance, request: Request, code: Code, company: Company) -> Response {
   database.write(request, officer.caller, (state, _) => {
-    status: u16 = if state.register.companies.has(code) { 200 } else { 201 }
-    state.register.companies.put(code, company)
+    status: u16 = if state.register().companies.has(code) { 200 } else { 201 }
+    state.register().companies.put(code, company)
     http.json_of(status, CompanyReply { code, company: Flat(company) })
   })
 }
 
 fn list_links(_: Compliance, request: Request, wanted: Wanted) -> Page<Entry<Link>> {
-  database.read(request, state => entries.list(state.register.links, wanted))
+  database.read(request, state => entries.list(state.register().links, wanted))
 }
 
 fn add_link(officer: Compliance, request: Request, link: Link) -> Response {
   database.write(request, officer.caller, (state, tx) => {
     check_link(state, link)
-    entries.add(edit state.register.links, edit tx, link)
+    entries.add(edit state.register().links, edit tx, link)
   })
 }
 
 fn replace_link(officer: Compliance, request: Request, id: Str, link: Link) -> Response {
   database.write(request, officer.caller, (state, _) => {
     check_link(state, link)
-    entries.overwrite(edit state.register.links, id, link)
+    entries.overwrite(edit state.register().links, id, link)
   })
 }
 
 fn remove_link(officer: Compliance, request: Request, id: Str) -> Response {
   database.write(request, officer.caller, (state, _) => {
-    entries.remove(edit state.register.links, id)
+    entries.remove(edit state.register().links, id)
   })
 }
 
 fn check_link(state: State, link: Link) {
-  state.register.check_company("owner", link.owner)
-  state.register.check_company("company", link.company)
+  state.register().check_company("owner", link.owner)
+  state.register().check_company("company", link.company)
 }
 
 fn list_restrictions(_: Compliance, request: Request, wanted: Wanted) -> Page<Entry<Restriction>> {
-  database.read(request, state => entries.list(state.register.restrictions, wanted))
+  database.read(request, state => entries.list(state.register().restrictions, wanted))
 }
 
 fn add_restriction(officer: Compliance, request: Request, restriction: Restriction) -> Response {
   database.write(request, officer.caller, (state, tx) => {
     check_restriction(state, restriction)
-    entries.add(edit state.register.restrictions, edit tx, restriction)
+    entries.add(edit state.register().restrictions, edit tx, restriction)
   })
 }
 
@@ -104,46 +104,46 @@ fn replace_restriction(
 ) -> Response {
   database.write(request, officer.caller, (state, _) => {
     check_restriction(state, restriction)
-    entries.overwrite(edit state.register.restrictions, id, restriction)
+    entries.overwrite(edit state.register().restrictions, id, restriction)
   })
 }
 
 fn remove_restriction(officer: Compliance, request: Request, id: Str) -> Response {
   database.write(request, officer.caller, (state, _) => {
-    entries.remove(edit state.register.restrictions, id)
+    entries.remove(edit state.register().restrictions, id)
   })
 }
 
 fn check_restriction(state: State, restriction: Restriction) {
-  state.register.check_company("company", restriction.company)
+  state.register().check_company("company", restriction.company)
   if restriction.regions is some(regions) { state.check_regions("regions", regions) }
 }
 
 fn list_rules(_: Compliance, request: Request, wanted: Wanted) -> Page<Entry<DisclosureRule>> {
-  database.read(request, state => entries.list(state.register.disclosure_rules, wanted))
+  database.read(request, state => entries.list(state.register().disclosure_rules, wanted))
 }
 
 fn add_rule(officer: Compliance, request: Request, rule: DisclosureRule) -> Response {
   database.write(request, officer.caller, (state, tx) => {
     check_rule(state, rule)
-    entries.add(edit state.register.disclosure_rules, edit tx, rule)
+    entries.add(edit state.register().disclosure_rules, edit tx, rule)
   })
 }
 
 fn replace_rule(officer: Compliance, request: Request, id: Str, rule: DisclosureRule) -> Response {
   database.write(request, officer.caller, (state, _) => {
     check_rule(state, rule)
-    entries.overwrite(edit state.register.disclosure_rules, id, rule)
+    entries.overwrite(edit state.register().disclosure_rules, id, rule)
   })
 }
 
 fn remove_rule(officer: Compliance, request: Request, id: Str) -> Response {
   database.write(request, officer.caller, (state, _) => {
-    entries.remove(edit state.register.disclosure_rules, id)
+    entries.remove(edit state.register().disclosure_rules, id)
   })
 }
 
 fn check_rule(state: State, rule: DisclosureRule) {
-  if rule.company is some(company) { state.register.check_company("company", company) }
+  if rule.company is some(company) { state.register().check_company("company", company) }
   if rule.regions is some(regions) { state.check_regions("regions", regions) }
 }

@@ -21,7 +21,7 @@ pub data Region { name: Label }
 pub type State {
   pub roles: store.Table<Text, Role> = store.Table(),      // by member id
   pub regions: store.Table<Code, Region> = store.Table(),  // by code
-  pub register: Register = Register {},
+  private_register: Register = Register {},
   pub notes: Notes = store.Table(),
   pub editions: Editions = store.Table(),
 }
@@ -41,8 +41,11 @@ pub fn State.check_regions(self, field: Str, codes: [Code]) {
   }
 }
 
+// This and `facts_about` are the only ways to the register, and package.stet says who may use each.
+pub fn State.register(self) -> edit Register { @private_register }
+
 pub fn State.facts_about(self, note: Note, now: Moment) -> Facts {
-  @register.facts_about([note.title, note.body], periods.london_day(now))
+  @private_register.facts_about([note.title, note.body], periods.london_day(now))
 }
 
 pub State is saved_state.Stored {
@@ -51,7 +54,7 @@ pub State is saved_state.Stored {
   // This runs after every change, whichever route made it. If a rule is broken, nothing is saved.
   fn rules(before: State, after: State, edit tx: Tx) {
     // A new table won't compile until it's listed here.
-    State { roles, regions, register, notes, editions } = after
+    State { roles, regions, private_register, notes, editions } = after
 
     given_by_admin = roles.all_changes(before.roles, (_, _, _) => tx.role >= admin_rank)
     tx.guard_rule("only an administrator gives someone a role", given_by_admin)
@@ -65,7 +68,7 @@ pub State is saved_state.Stored {
       regions.all_changes(before.regions, (code, _, _) => is_compliance and regions.has(code))
     tx.guard_rule("only compliance staff change a region, and none is removed", regions_kept)
 
-    may_change_register = is_compliance or register.is_same_as(before.register)
+    may_change_register = is_compliance or private_register.is_same_as(before.private_register)
     tx.guard_rule("only compliance staff change the register", may_change_register)
 
     is_analyst = before.roles.get(tx.user_id) is some(:analyst)

@@ -65,12 +65,12 @@ test "only compliance staff change the register" {
   user = each("cora", "ann", "sue", "root", "")
   expected: Text? = if user == "cora" { none } else { "only compliance staff change the register" }
   company = Company { name: "Acme" }
-  expect refusal(bank(), user, state => state.register.companies.put("acme", company)) == expected
+  expect refusal(bank(), user, state => state.register().companies.put("acme", company)) == expected
 
   link = Link { owner: "acme", company: "bolt", percent: 60, period: ongoing }
-  expect refusal(bank(), user, state => state.register.links.put("1", link)) == expected
-  expect refusal(bank(), user, state => state.register.restrictions.put("1", deal)) == expected
-  expect refusal(bank(), user, state => state.register.disclosure_rules.put("1", notice))
+  expect refusal(bank(), user, state => state.register().links.put("1", link)) == expected
+  expect refusal(bank(), user, state => state.register().restrictions.put("1", deal)) == expected
+  expect refusal(bank(), user, state => state.register().disclosure_rules.put("1", notice))
     == expected
 }
 
@@ -133,13 +133,13 @@ test "what has been released never changes" {
 test "an edition is cleared as it's released, and has its disclosures" {
   rule = "an edition is cleared as it's released, and has its disclosures"
   var before = bank()
-  before.register.disclosure_rules.put("1", notice)
+  before.register().disclosure_rules.put("1", notice)
   expect refusal(before, "sue", state => release(edit state, "uk", [notice.text])) is none
   expect refusal(before, "sue", state => release(edit state, "uk", [])) == rule
   expect refusal(before, "sue", state => release(edit state, "uk", [notice.text, notice.text]))
     == rule
 
-  before.register.companies.put("acme", Company { name: "Acme" })
-  before.register.restrictions.put("1", deal)
+  before.register().companies.put("acme", Company { name: "Acme" })
+  before.register().restrictions.put("1", deal)
   expect refusal(before, "sue", state => release(edit state, "uk", [notice.text])) == rule
 }
