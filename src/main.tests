@@ -1,8 +1,13 @@
-// Scenes about the whole server: who may call what, and what gives a secret away.
+// Scenes about the whole server: who may call what, what gives a secret away, and what survives a
+// failure.
+import tasks
+import server/access_test { Customer }
+import server/request_search
 import server/scenarios { TestClient, anonymous }
 import server/two_worlds
 import ./scenes {
-  Bank, deal, disclosure, draft, link, open_bank, quiet_period, with_bank, with_server,
+  Bank, added, deal, disclosure, draft, link, new_client, open_bank, quiet_period, signed_in,
+  with_bank, with_server,
 }
 
 with scenarios
@@ -100,4 +105,67 @@ test "a refused release leaves no trace for the analyst" {
     expect bank.release(id, ["uk"]).text_at("error") == "held"
     expect bank.analyst.get("/notes/{id}").body == awaiting_review
   })
+}
+
+// This runs many times, with a crash, a power loss, a full disk or a failed sync at each step.
+test "whatever fails, an acknowledged deal holds, and a release is whole or absent" {
+  set_time_limit(5m)
+  with_bank(bank => {
+    id = bank.cover_bolt()
+    replies = simulate(() => tasks.map_index(2, i => {
+      if i == 0 {
+        bank.compliance.post("/restrictions", deal("acme"))
+      } else {
+        bank.release(id, ["uk", "us"])
+      }
+    }))
+
+    if replies[0].end is :status(201) {
+      expect bank.held_regions(bank.submit("Bolt")) == ["uk", "us"]
+    }
+
+    is_released = bank.analyst.get("/notes/{id}").text_at("status") == "released"
+    if replies[1].end is :status(200) { expect is_released }
+    if replies[1].end is :status(409) { expect not is_released }
+    for client in [bank.uk_client, bank.us_client] {
+      edition = client.get("/editions/{id}")
+      expect edition.status() == if is_released { 200 } else { 404 }
+      if is_released {
+        expect edition.json_at("disclosures") == `["We make a market."]`
+      }
+    }
+  })
+}
+
+// A search adds several customers to one server. Here each is another team at the same bank.
+fn set_up_team(name: Str) -> Customer {
+  admin = signed_in("root")
+  compliance = added(admin, "{name}-compliance", "compliance")
+  expect compliance.put("/regions/{name}", `{"name":"Region"}`).status() == 201
+  expect admin.post("/users", new_client("{name}-client", name)).status() == 201
+  client = signed_in("{name}-client")
+  bank = Bank {
+    analyst: added(admin, "{name}-analyst", "analyst"),
+    supervisor: added(admin, "{name}-supervisor", "supervisor"),
+    uk_client: client,
+    us_client: client,
+    admin,
+    compliance,
+  }
+
+  (parent, child) = ("{name}-parent", "{name}-child")
+  bank.add_companies([parent, child])
+  _ = bank.record("/links", link(parent, child, "50"))
+  _ = bank.record("/disclosure-rules", disclosure("We own some.", parent, 50))
+  expect bank.release(bank.submit("Hold {child}."), [name]).status() == 200
+  _ = bank.record("/restrictions", quiet_period(parent, [name]))
+  expect bank.release(bank.submit("Buy {child}."), [name]).status() == 409
+  Customer { people: [bank.admin, bank.compliance, bank.supervisor, bank.analyst, client] }
+}
+
+// This sends thousands of generated requests, and fails if one breaks a rule in state.stet, causes
+// a panic or gets a 500.
+test "no sequence of requests breaks a rule" (seed: request_search.Seed) {
+  set_time_limit(5m)
+  request_search.run(with_server, seed, set_up_team)
 }
