@@ -15,7 +15,11 @@ pub data Facts {
 }
 
 // The restrictions and rules that do apply to it, in at least one region.
-pub data Findings { restrictions: List<(Text, Restriction)>, rules: List<DisclosureRule> }
+pub type Findings { pub readonly restrictions: List<(Text, Restriction)>, required: List<Required> }
+
+// A wording is slow to work out, so that's done once for each rule, and not again for each region.
+type Required { rule: DisclosureRule, key: Text }
+  claim @key == wording(@rule.text)
 
 pub type Verdict = held | cleared(disclosures: List<Text>)
 
@@ -29,14 +33,18 @@ pub fn Facts.findings(self) -> Findings {
   }
 
   claim every rule in @rules {
-    if @is_subject_to(rule) { result.rules.has(rule) }
+    if @is_subject_to(rule) {
+      any found in result.required { found.rule == rule }
+    }
   }
 
-  claim every rule in result.rules { @rules.has(rule) and @is_subject_to(rule) }
+  claim every found in result.required { @rules.has(found.rule) and @is_subject_to(found.rule) }
 
   Findings {
     restrictions: @restrictions.filter(entry => @is_restricted_by(entry.1)),
-    rules: @rules.filter(rule => @is_subject_to(rule)),
+    required: @rules
+      .filter(rule => @is_subject_to(rule))
+      .map(rule => Required { rule, key: wording(rule.text) }),
   }
 }
 
@@ -72,26 +80,37 @@ pub fn Findings.verdict(self, region: Code) -> Verdict {
 
   // Each required disclosure appears exactly once, and nothing else does.
   claim if result is :cleared(disclosures) {
-    every rule in @rules {
-      if is_for(rule.regions, region) {
-        disclosures.count(text => wording(text) == wording(rule.text)) == 1
+    every found in @required {
+      if is_for(found.rule.regions, region) {
+        disclosures.count(text => wording(text) == wording(found.rule.text)) == 1
       }
     }
   }
 
   claim if result is :cleared(disclosures) {
     every text in disclosures {
-      any rule in @rules { rule.text == text and is_for(rule.regions, region) }
+      any found in @required {
+        found.rule.text == text and is_for(found.rule.regions, region)
+      }
     }
   }
 
   if @restrictions.any(entry => covers(entry.1.regions, region)) { return :held }
 
-  :cleared(
-    without_repeats(
-      @rules.filter(rule => covers(rule.regions, region)).map<Text>(rule => rule.text)
-    )
-  )
+  var texts = List<Text>(), seen = Set<Str>()
+  for at, found in @required {
+    invariant every key: Text {
+      texts.count(text => wording(text) == key) == if seen.has(key) { 1 } else { 0 }
+    }
+
+    invariant every earlier in @required[..at] {
+      if is_for(earlier.rule.regions, region) { seen.has(earlier.key) }
+    }
+
+    if covers(found.rule.regions, region) and seen.add(found.key) { texts.push(found.rule.text) }
+  }
+
+  :cleared(texts)
 }
 
 spec fn is_for(regions: Regions?, region: Code) -> Bool {
@@ -103,25 +122,6 @@ spec fn is_for(regions: Regions?, region: Code) -> Bool {
 
 fn covers(regions: Regions?, region: Code) -> Bool {
   regions is not some(listed) or listed.has(region)
-}
-
-// Keeps the first of the texts that have the same wording.
-fn without_repeats(texts: [Text]) -> List<Text> {
-  claim every text in texts { result.count(kept => wording(kept) == wording(text)) == 1 }
-  claim every kept in result { texts.has(kept) }
-
-  var distinct = List<Text>(), seen = Set<Text>()
-  for at, text in texts {
-    invariant every key: Text {
-      distinct.count(kept => wording(kept) == key) == if seen.has(key) { 1 } else { 0 }
-    }
-
-    invariant every earlier in texts[..at] { seen.has(wording(earlier)) }
-
-    if seen.add(wording(text)) { distinct.push(text) }
-  }
-
-  distinct
 }
 
 // Two disclosures are the same if they differ only in case and spacing.

@@ -1,0 +1,134 @@
+// Runs the built server on a large register, with the longest note going to the most regions, and
+// kills it to see that the editions are really on the disk.
+//
+// This starts in an empty folder, with the program's path in PROGRAM and its address in URL.
+import exec
+import json
+import settings
+import tasks
+import web
+
+const company_count = 10_000
+const rule_count = 2_000
+const region_count = 250
+const longest_body = 200_000
+const period = `{"from":"2020-01-01"}`
+
+// Starts the server, and waits until it says that it's ready.
+fn start() -> exec.Child {
+  program = settings.program("PROGRAM") else panic("PROGRAM isn't set")
+  options = exec.Start {
+    output: :pipe,
+    settings: [
+      exec.EnvVar { name: "ADMIN_NAME", value: "root" },
+      exec.EnvVar { name: "ADMIN_PASSWORD", value: "root password" },
+    ],
+    overrides: exec.any_environment(),
+  }
+
+  :started(server) = exec.start(program, options) else panic("the server didn't start")
+  if Exec.stream(server, :output)?.next() is none { panic("the server didn't start") }
+  server
+}
+
+fn send(client: web.Client, method: Str, path: Url, take body: json.Writer) -> json.Doc {
+  text = body.finish()
+  client.request(path, web.Request { method, body: :json(text) }).json()
+}
+
+fn credentials(name: Str) -> json.Writer {
+  json.object().put("name", name).put("password", "{name} password")
+}
+
+fn log_in(name: Str) -> web.Client {
+  url = settings.url("URL") else panic("URL isn't set")
+  var client = web.Client { site: web.site(url) }
+  token = send(client, "POST", "/login", credentials(name)).at("token").text()
+  client.auth = web.bearer_from_secret(copy token, url)
+  client
+}
+
+fn add_user(admin: web.Client, name: Str, role: Str) -> web.Client {
+  _ = send(admin, "POST", "/users", credentials(name).raw("role", role))
+  log_in(name)
+}
+
+// The companies form one tree under c0, in which each owns up to four others.
+fn fill_register(compliance: web.Client) {
+  for n in 0..region_count {
+    _ = send(compliance, "PUT", "/regions/r{n}", json.object().put("name", "Region {n}"))
+  }
+
+  _ = tasks.map_index(company_count, max_tasks: 32, n => {
+    company = json.object().put("name", "Firm {n} plc").texts("aliases", ["F{n}.L"])
+    _ = send(compliance, "PUT", "/companies/c{n}", company)
+  })
+
+  _ = tasks.map_index(company_count - 1, max_tasks: 32, n => {
+    link = json.object().put("owner", "c{n / 4}").put("company", "c{n + 1}").put("percent", 51)
+    _ = send(compliance, "POST", "/links", link.raw("period", period))
+  })
+
+  // Each wording is required by ten rules.
+  _ = tasks.map_index(rule_count, max_tasks: 32, n => {
+    text = "Disclosure {n / 10}. " + "The bank has an interest in this company. ".repeat(5)
+    rule = json.object().put("text", text).put("company", "c{n}").put("threshold", 50)
+    _ = send(compliance, "POST", "/disclosure-rules", rule.raw("period", period))
+  })
+}
+
+// Names only the companies at the bottom of the tree, so every rule is reached through ownership.
+fn longest_note() -> Text {
+  var body = ""
+  for n in company_count / 4..company_count { body.add("Buy Firm {n} plc. ") }
+  body.pad_end(longest_body, '.')
+}
+
+fn main() {
+  var server = start()
+  admin = log_in("root")
+  compliance = add_user(admin, "cora", `"compliance"`)
+  fill_register(compliance)
+  analyst = add_user(admin, "ann", `"analyst"`)
+  supervisor = add_user(admin, "sue", `"supervisor"`)
+  client = add_user(admin, "ursula", `{"client":"r1"}`)
+
+  quiet_period = json.object().put("kind", "quiet_period").put("company", "c0").put("threshold", 50)
+  _ = send(
+    compliance,
+    "POST",
+    "/restrictions",
+    quiet_period.texts("regions", ["r0"]).raw("period", period),
+  )
+
+  note = send(
+    analyst,
+    "POST",
+    "/notes",
+    json.object().put("title", "Everything").put("body", longest_note()),
+  )
+  id = note.at("id").text()
+  began = Clock.monotonic()
+  review = supervisor.get("/reviews/{id}").json()
+  if review.at("clearance").item(0).at("status").text() != "held" { panic("r0 isn't held") }
+
+  reviewed = Clock.monotonic()
+  cleared = List.filled_by(region_count - 1, n => "r{n + 1}")
+  _ = send(
+    supervisor,
+    "POST",
+    "/reviews/{id}/release",
+    json.object().put("version", 1).texts("regions", cleared),
+  )
+  Console.print("review: {reviewed - began}, release: {Clock.monotonic() - reviewed}")
+
+  _ = exec.stop(server, :kill, 0s)
+  server = start()
+  edition = client.get("/editions/{id}").json()
+  if edition.at("body").text() != longest_note() { panic("the body is lost") }
+  if edition.at("disclosures").decode<List<Text>>().size != rule_count / 10 {
+    panic("the disclosures are wrong")
+  }
+
+  if exec.stop(server, :term, 10s) is not :exited(0) { panic("the server didn't stop cleanly") }
+}
