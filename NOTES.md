@@ -14,6 +14,8 @@ SPEC.md leaves these open. Each has the answer that the program gives today.
 - **May a supervisor know about a deal?** No. They see that an edition is held, and never why.
 - **Is a disclosure still attached if the analyst has typed it into the body?** Yes. "Exactly once"
   is about an edition's list of disclosures. The service never relies on or edits the analyst's text.
+- **Is the administrator trusted with deals?** They have to be. No route shows them one, but they can
+  add a compliance account, or reset the password of one.
 
 ## Rules that must always hold
 1. No edition is released while a restriction holds it, judged at the moment of release.
@@ -24,3 +26,25 @@ SPEC.md leaves these open. Each has the answer that the program gives today.
 5. Clients read only what a supervisor released for their region, in the words that the supervisor
    reviewed. It never changes afterward.
 6. Only compliance staff change companies, ownership, restrictions and disclosure rules.
+
+## Other rules
+- A name is found in the title or the body as whole words, whatever its case, accents, spacing and
+  punctuation, and "&" is "and". "Rolls Royce" is "Rolls-Royce", but "seashell" isn't "Shell".
+- Short forms, misspellings and look-alike letters from other alphabets aren't found unless they're
+  aliases. "Acme plc" needs the alias "Acme".
+- A name that's also an ordinary word is found wherever that word is. Nobody can override a hold:
+  the note or the register has to change.
+- Clearance uses the links, names and rules of the day of release, and not of submission.
+- Links between the same two companies add up while they overlap, and a company's stakes may total
+  over 100%, so that stale data never stops a takeover being recorded.
+- Disclosures that differ only in case and spacing are one. They're listed in the order that their
+  rules were added.
+- Analysts aren't shown mentions, disclosures or quiet periods either.
+- A note with no `regions` is meant for those that exist when it's submitted or revised.
+- A note is pending while any of its regions is. A release takes all the regions that it names, or none.
+- A revision gets a new version, and goes to the back of the queue. It's refused once any edition is out.
+- Deleting a note withdraws its pending regions, and removes the note only if none was released.
+- An account has one role for good. Accounts, regions and companies are never removed.
+- A body may have 200,000 bytes, a disclosure 10,000, and a title, a name or a reason 300. There may
+  be 250 regions, 200 aliases for a company, and 1,000 pending notes for an analyst.
+- A release that would take over about a second of computing gets 422, and saves nothing.

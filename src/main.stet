@@ -1,4 +1,15 @@
 // A service that clears bank research for publication.
+//
+// What enforces each of the rules in NOTES.md:
+// 1. No held edition is released: clearance.stet's claims, and `State.rules`, which clears each new
+//    edition again.
+// 2. A restriction reaches just the controlled companies: the claims in control.stet.
+// 3. A hold stays secret: it's never saved, and package.stet keeps the register from the routes of
+//    analysts and clients.
+// 4. Each disclosure appears once: the claims on `Findings.verdict`, and `State.rules`.
+// 5. Clients read only what was released: editions.stet, a release's `version`, and `State.rules`.
+// 6. Only compliance staff change the register: access.stet, and `State.rules`.
+
 import cores
 import settings
 import system
