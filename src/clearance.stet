@@ -49,6 +49,12 @@ pub fn Facts.findings(self) -> Findings {
 }
 
 fn Facts.is_restricted_by(self, restriction: Restriction) -> Bool {
+  claim if @day < restriction.period.from { not result }
+  claim if restriction.period.until is some(last) and last < @day { not result }
+  claim if restriction.period.includes(@day) {
+    result == @touches_group(restriction.company, restriction.threshold)
+  }
+
   restriction.period.includes(@day) and @touches_group(restriction.company, restriction.threshold)
 }
 
