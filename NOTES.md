@@ -39,6 +39,7 @@ SPEC.md leaves these open. Each has the answer that the program gives today.
   over 100%, so that stale data never stops a takeover being recorded.
 - Disclosures that differ only in case and spacing are one. They're listed in the order that their
   rules were added.
+- A note's findings list a restriction only if it holds one of the note's pending regions.
 - Analysts aren't shown mentions, disclosures or quiet periods either.
 - A note with no `regions` is meant for those that exist when it's submitted or revised.
 - A note is pending while any of its regions is. A release takes all the regions that it names, or none.

@@ -15,7 +15,7 @@ pub data Facts {
 }
 
 // The restrictions and rules that do apply to it, in at least one region.
-pub type Findings { pub readonly restrictions: List<(Text, Restriction)>, required: List<Required> }
+pub type Findings { restrictions: List<(Text, Restriction)>, required: List<Required> }
 
 // A wording is slow to work out, so that's done once for each rule, and not again for each region.
 type Required { rule: DisclosureRule, key: Text }
@@ -117,6 +117,16 @@ pub fn Findings.verdict(self, region: Code) -> Verdict {
   }
 
   :cleared(texts)
+}
+
+// Returns the restrictions that hold the note in at least one of these regions.
+pub fn Findings.holding(self, regions: [Code]) -> List<(Text, Restriction)> {
+  claim every entry: (Text, Restriction) {
+    result.has(entry)
+      == (@restrictions.has(entry) and any region in regions { is_for(entry.1.regions, region) })
+  }
+
+  @restrictions.filter(entry => regions.any(region => covers(entry.1.regions, region)))
 }
 
 spec fn is_for(regions: Regions?, region: Code) -> Bool {

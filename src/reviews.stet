@@ -56,11 +56,12 @@ data Explanation is Json { mentions: List<Text>, restrictions: List<Entry<Restri
 fn explain(_: Compliance, request: Request, id: Str) -> Explanation {
   now = Clock.now()
   database.read(request, state => {
-    facts = state.facts_about(error.found(state.notes.get(id)), now)
+    note = error.found(state.notes.get(id))
+    facts = state.facts_about(note, now)
+    holding = facts.findings().holding(note.pending)
     Explanation {
       mentions: facts.mentioned.keys().sorted(),
-      restrictions: facts.findings().restrictions
-        .map(((key, restriction)) => Entry(key, restriction)),
+      restrictions: holding.map(((key, restriction)) => Entry(key, restriction)),
     }
   })
 }

@@ -75,6 +75,26 @@ test "a supervisor sees the disclosures, and only compliance staff see why a not
   })
 }
 
+test "findings list only the restrictions that hold one of the note's pending regions" {
+  with_bank(bank => {
+    bank.add_companies(["acme"])
+    _ = bank.record("/restrictions", quiet_period("acme", ["us"]))
+    uk_only = bank.analyst.post("/notes", `{"title":"Acme","body":"Buy.","regions":["uk"]}`)
+    findings = bank.compliance.get("/reviews/{uk_only.text_at("id")}/findings")
+    expect findings.body == `{"mentions":["acme"],"restrictions":[]}`
+
+    id = bank.submit("Buy Acme.")
+    expect bank.release(id, ["uk"]).status() == 200
+    _ = bank.record("/restrictions", quiet_period("acme", ["uk"]))
+    half_out = bank.compliance.get("/reviews/{id}/findings")
+    expect half_out.int_at("restrictions.size") == 1
+    expect half_out.json_at("restrictions.0.regions") == `["us"]`
+
+    expect bank.analyst.delete("/notes/{id}").status() == 204
+    expect bank.compliance.get("/reviews/{id}/findings").json_at("restrictions") == "[]"
+  })
+}
+
 test "the queue has pending notes, oldest first" {
   with_bank(bank => {
     first = bank.submit("Buy.")
