@@ -32,10 +32,13 @@ pub fn candidate_keys(text: Str, begins_a_key: fn(Str) -> Bool) -> Set<Text> {
   candidates
 }
 
-type CharKind = letter | digit | whole_word | accent | gap
+type CharKind = letter | digit | whole_word | ampersand | accent | gap
 
 fn kind_of(c: Char) -> CharKind {
-  if c == '&' { return :whole_word }
+  if c is '&' | '＆' | '﹠' { return :ampersand }
+
+  // Greek's subscript iota is a mark, but in capitals it's written as a letter.
+  if c == '\u{345}' { return :letter }
   if unicode.is_default_ignorable(c) { return :gap }
   match unicode.category(c) {
     :uppercase_letter | :lowercase_letter | :titlecase_letter => :letter
@@ -57,8 +60,8 @@ fn words(text: Str) -> List<Text> {
   for c in text.chars {
     kind = kind_of(c)
     if kind is :accent { continue }
-    if kind != previous or kind is :whole_word { end_word(edit found, edit word) }
-    if kind is not :gap { word.push_char(c) }
+    if kind != previous or kind is :whole_word | :ampersand { end_word(edit found, edit word) }
+    if kind is :ampersand { word.add("and") } else if kind is not :gap { word.push_char(c) }
     previous = kind
   }
 
@@ -73,11 +76,16 @@ fn end_word(edit found: List<Text>, edit word: Text) {
 }
 
 fn fold(word: Str) -> Text {
-  if word == "&" { return "and" }
   if word.is_ascii() { return word.lower_ascii() }
 
+  // Accents come off first, since `text_search.fold` would put the one on "й" back.
+  bare = without_marks(unicode.nfkd(word))
+  without_marks(text_search.fold(unicode.fold_full(bare)))
+}
+
+fn without_marks(word: Str) -> Text {
   var plain = ""
-  for c in text_search.fold(unicode.fold_full(unicode.nfkd(word))).chars {
+  for c in word.chars {
     if kind_of(c) is not :accent | :gap { plain.push_char(c) }
   }
 

@@ -34,11 +34,14 @@ test "footnotes, symbols and invisible characters don't hide a name" {
 
 expect mentions("Societe Generale", "Société Générale")
 expect mentions("SOCIE\u{301}TE\u{301} GÉNÉRALE", "Societe Generale")
+expect mentions("Лукои\u{306}л", "Лукойл")
 expect mentions("Orsted", "Ørsted")
 expect mentions("GROSSBANK", "Großbank")
 expect mentions("Pﬁzer", "Pfizer")
 expect mentions("Marks and Spencer", "Marks & Spencer")
 expect mentions("AT & T", "AT&T")
+expect mentions("ＡＴ＆Ｔ", "AT&T")
+expect mentions("AT﹠T", "AT&T")
 expect mentions("B.P. fell", "BP")
 expect mentions("Sainsburys", "Sainsbury's")
 expect mentions("3i Group", "3i")
@@ -63,4 +66,89 @@ test "names that overlap are all found" {
 
 test "any name is found wherever it's written" (before: Text, name: Text, after: Text) {
   if not name_key(name).is_empty() { expect mentions("{before} {name} {after}", name) }
+}
+
+test "every character is the same in either case, and however its accents are typed" {
+  for code in 0..=0x10_ffff {
+    c = Char.of(u32(code)) else continue
+    text = "{c}"
+    for other in [unicode.upper(text), unicode.lower(text), unicode.nfd(text)] {
+      if other != text { expect name_key(other) == name_key(text) }
+    }
+  }
+}
+
+// The rest of this file makes names and texts from a few words, types each in any style, and knows
+// from the plain words whether there's a mention. The words overlap, so many are near misses.
+type Word = sea | shell | seashell | shells | s | ampersand | three
+type Case = lower | upper | mixed
+type Letters = plain | accented | combining | full_width
+
+table Gap  | text: Str {
+  space    | " "
+  lines    | "\r\n\t"
+  stop     | ". "
+  hyphen   | "-"
+  dash     | "—"
+  quote    | "’"
+  markup   | "**_"
+  sign     | "™"
+  raised   | "²"
+  no_break | "\u{a0}"
+  hidden   | "\u{200b}"
+}
+
+data Typed { word: Word, case: Case, letters: Letters, gap: Gap }
+type Phrase = List<Typed> where 1 <= it.size <= 8
+
+fn Word.spelling(self) -> Str {
+  match self {
+    :ampersand => "and"
+    :three => "3"
+    else => @name
+  }
+}
+
+fn Typed.text(self) -> Text {
+  word = if @word is :ampersand and @case is :mixed { "&" } else { @word.spelling() }
+  var text = ""
+  for at, byte in word.bytes {
+    is_upper = @case is :upper or (@case is :mixed and at % 2 == 0)
+    c = if is_upper { unicode.upper_char(Char(byte)) } else { Char(byte) }
+    text.add(match @letters {
+      :plain => "{c}"
+      :accented => unicode.nfc("{c}\u{301}")
+      :combining => "{c}\u{323}\u{308}"
+      :full_width => "{Char.of(u32(Int(c) + 0xfee0)) else panic("not ASCII")}"
+    })
+  }
+
+  text + @gap.text
+}
+
+fn typed(phrase: [Typed]) -> Text { phrase.map(one => one.text()).join("") }
+
+fn spelled(phrase: [Typed]) -> Text { phrase.map(one => one.word.spelling()).join("") }
+
+fn has_run(text: [Typed], name: [Typed]) -> Bool {
+  for first in 0..text.size {
+    for last in first..text.size {
+      if spelled(text[first..=last]) == spelled(name) { return true }
+    }
+  }
+
+  false
+}
+
+test "a name is found only where a run of words spells it" (text: Phrase, name: Phrase) {
+  for size in 1..=name.size {
+    expect mentions(typed(text), typed(name[..size])) == has_run(text, name[..size])
+  }
+}
+
+test "every run of words is found, in any style" (text: Phrase, style: Typed) {
+  restyled = text.map(one => Typed { ..style, word: one.word })
+  for first in 0..text.size {
+    for last in first..text.size { expect mentions(typed(text), typed(restyled[first..=last])) }
+  }
 }
