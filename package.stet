@@ -9,3 +9,5 @@ limits src/main.stet
   // The routes of analysts and clients can't reach the register.
   only src/compliance may use src/state.State.register
   only src/state, src/reviews, src/releases may use src/state.State.facts_about
+  // No route may opt out of the proofs in `State.rules`.
+  nobody may use saved_state.Tx.skip_proof

@@ -1,15 +1,18 @@
-// Who may do what. A handler's first parameter is one of these types.
+// Who may do what. A handler's first parameter is one of these types, and it makes its change by
+// that type's `write`. That tests the role again inside the change, where the proofs of
+// `State.rules` can see it.
 import error
-import server/http { SignedIn }
+import server/http { Request, Response, SignedIn }
+import server/saved_state { Edit }
 import server/verbs { NoDatabase }
-import ./state { database, Role }
+import ./state { database, Role, State }
 import ./terms { Code }
 
 // Manages accounts, and can read nothing else.
 pub type Admin = http.Staff<Text>
 
 // Keeps the regions and the register.
-pub check Compliance { pub readonly caller: SignedIn<Text> }
+pub check Compliance { caller: SignedIn<Text> }
 
 pub Compliance is verbs.Caller<Text> {
   checks = ["compliance"]
@@ -17,6 +20,13 @@ pub Compliance is verbs.Caller<Text> {
     if role_of(by) is not :compliance { fail wrong_role() }
     Compliance { caller: by }
   }
+}
+
+pub fn Compliance.write(self, request: Request, change: Edit<State, Response>) -> Response {
+  database.write(request, @caller, (state, tx) => {
+    if state.roles.get(tx.user_id) is not some(:compliance) { fail wrong_role() }
+    change(edit state, edit tx)
+  })
 }
 
 // Writes notes, and sees only their own.
@@ -30,8 +40,15 @@ pub Analyst is verbs.Caller<Text> {
   }
 }
 
+pub fn Analyst.write(self, request: Request, change: Edit<State, Response>) -> Response {
+  database.write(request, @caller, (state, tx) => {
+    if state.roles.get(tx.user_id) is not some(:analyst) { fail wrong_role() }
+    change(edit state, edit tx)
+  })
+}
+
 // Releases notes.
-pub check Supervisor { pub readonly caller: SignedIn<Text> }
+pub check Supervisor { caller: SignedIn<Text> }
 
 pub Supervisor is verbs.Caller<Text> {
   checks = ["supervisor"]
@@ -39,6 +56,13 @@ pub Supervisor is verbs.Caller<Text> {
     if role_of(by) is not :supervisor { fail wrong_role() }
     Supervisor { caller: by }
   }
+}
+
+pub fn Supervisor.write(self, request: Request, change: Edit<State, Response>) -> Response {
+  database.write(request, @caller, (state, tx) => {
+    if state.roles.get(tx.user_id) is not some(:supervisor) { fail wrong_role() }
+    change(edit state, edit tx)
+  })
 }
 
 // Reads every analyst's notes, and sees whether they're cleared.

@@ -49,7 +49,7 @@ fn show_company(_: Compliance, code: Code) -> CompanyReply {
 }
 
 fn save_company(officer: Compliance, request: Request, code: Code, company: Company) -> Response {
-  database.write(request, officer.caller, (state, _) => {
+  officer.write(request, (state, _) => {
     status: u16 = if state.register().companies.has(code) { 200 } else { 201 }
     state.register().companies.put(code, company)
     http.json_of(status, CompanyReply { code, company: Flat(company) })
@@ -61,23 +61,21 @@ fn list_links(_: Compliance, request: Request, wanted: Wanted) -> Page<Entry<Lin
 }
 
 fn add_link(officer: Compliance, request: Request, link: Link) -> Response {
-  database.write(request, officer.caller, (state, tx) => {
+  officer.write(request, (state, tx) => {
     check_link(state, link)
     entries.add(edit state.register().links, edit tx, link)
   })
 }
 
 fn replace_link(officer: Compliance, request: Request, id: Str, link: Link) -> Response {
-  database.write(request, officer.caller, (state, _) => {
+  officer.write(request, (state, _) => {
     check_link(state, link)
     entries.overwrite(edit state.register().links, id, link)
   })
 }
 
 fn remove_link(officer: Compliance, request: Request, id: Str) -> Response {
-  database.write(request, officer.caller, (state, _) => {
-    entries.remove(edit state.register().links, id)
-  })
+  officer.write(request, (state, _) => { entries.remove(edit state.register().links, id) })
 }
 
 fn check_link(state: State, link: Link) {
@@ -90,7 +88,7 @@ fn list_restrictions(_: Compliance, request: Request, wanted: Wanted) -> Page<En
 }
 
 fn add_restriction(officer: Compliance, request: Request, restriction: Restriction) -> Response {
-  database.write(request, officer.caller, (state, tx) => {
+  officer.write(request, (state, tx) => {
     check_restriction(state, restriction)
     entries.add(edit state.register().restrictions, edit tx, restriction)
   })
@@ -102,16 +100,14 @@ fn replace_restriction(
   id: Str,
   restriction: Restriction,
 ) -> Response {
-  database.write(request, officer.caller, (state, _) => {
+  officer.write(request, (state, _) => {
     check_restriction(state, restriction)
     entries.overwrite(edit state.register().restrictions, id, restriction)
   })
 }
 
 fn remove_restriction(officer: Compliance, request: Request, id: Str) -> Response {
-  database.write(request, officer.caller, (state, _) => {
-    entries.remove(edit state.register().restrictions, id)
-  })
+  officer.write(request, (state, _) => { entries.remove(edit state.register().restrictions, id) })
 }
 
 fn check_restriction(state: State, restriction: Restriction) {
@@ -124,21 +120,21 @@ fn list_rules(_: Compliance, request: Request, wanted: Wanted) -> Page<Entry<Dis
 }
 
 fn add_rule(officer: Compliance, request: Request, rule: DisclosureRule) -> Response {
-  database.write(request, officer.caller, (state, tx) => {
+  officer.write(request, (state, tx) => {
     check_rule(state, rule)
     entries.add(edit state.register().disclosure_rules, edit tx, rule)
   })
 }
 
 fn replace_rule(officer: Compliance, request: Request, id: Str, rule: DisclosureRule) -> Response {
-  database.write(request, officer.caller, (state, _) => {
+  officer.write(request, (state, _) => {
     check_rule(state, rule)
     entries.overwrite(edit state.register().disclosure_rules, id, rule)
   })
 }
 
 fn remove_rule(officer: Compliance, request: Request, id: Str) -> Response {
-  database.write(request, officer.caller, (state, _) => {
+  officer.write(request, (state, _) => {
     entries.remove(edit state.register().disclosure_rules, id)
   })
 }

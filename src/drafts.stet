@@ -31,21 +31,22 @@ data Draft is Json { title: Label, body: Body, regions: Regions? = none }
 fn submit(analyst: Analyst, request: Request, draft: Draft) -> Response {
   // An id from `tx.new_id` has a counter in it, whose gaps would show changes to the register.
   id = codec.hex(Random.bytes(16))
-  database.write(request, analyst.caller, (state, tx) => {
+  analyst.write(request, (state, tx) => {
     if state.notes.count_by(it => it.pending_author, tx.user_id) >= max_pending_notes {
       fail error.conflict("you have too many pending notes", code: "too_many_notes")
     }
 
     note = note_from(state, draft, tx.user_id, version: 1, now: tx.now)
+    if state.has_edition(id) { panic("a random id is already in use") }
     state.notes.insert(id, note)
     Created(note.view(id)).respond()
   })
 }
 
 fn revise(analyst: Analyst, request: Request, id: Str, draft: Draft) -> Response {
-  database.write(request, analyst.caller, (state, tx) => {
+  analyst.write(request, (state, tx) => {
     current = own_note(state, tx.user_id, id)
-    if not current.released.is_empty() { fail already_released() }
+    if state.has_edition(id) { fail already_released() }
 
     note = note_from(state, draft, tx.user_id, version: current.version + 1, now: tx.now)
     state.notes.put(id, note)
@@ -55,14 +56,14 @@ fn revise(analyst: Analyst, request: Request, id: Str, draft: Draft) -> Response
 
 // Withdraws the editions that are pending, and the note itself if none has been released.
 fn withdraw(analyst: Analyst, request: Request, id: Str) -> Response {
-  database.write(request, analyst.caller, (state, tx) => {
+  analyst.write(request, (state, tx) => {
     note = own_note(state, tx.user_id, id)
     if note.pending.is_empty() { fail already_released() }
 
-    if note.released.is_empty() {
-      state.notes.remove(id)
-    } else {
+    if state.has_edition(id) {
       state.notes.put(id, Note { ..note, pending: [] })
+    } else {
+      state.notes.remove(id)
     }
 
     http.empty(204)

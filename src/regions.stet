@@ -26,7 +26,7 @@ fn list(_: SignedIn<Text>, request: Request, wanted: Wanted) -> Page<RegionReply
 }
 
 fn save(officer: Compliance, request: Request, code: Code, input: RegionInput) -> Response {
-  database.write(request, officer.caller, (state, _) => {
+  officer.write(request, (state, _) => {
     is_new = not state.regions.has(code)
     if is_new and state.regions.size() >= max_regions {
       fail error.conflict("there are too many regions", code: "too_many_regions")

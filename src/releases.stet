@@ -4,9 +4,10 @@ import json { Json }
 import server/http { Request, Response }
 import server/verbs { Verbs }
 import ./access { Supervisor }
-import ./library { Edition }
-import ./state { database }
-import ./terms { Regions }
+import ./clearance { Findings }
+import ./library { Edition, Editions, Note }
+import ./state { State }
+import ./terms { Code, Regions }
 
 pub fn add_routes(edit router: http.Router<Text>) {
   router.write("POST /reviews/:id/release", release)
@@ -14,36 +15,95 @@ pub fn add_routes(edit router: http.Router<Text>) {
 
 data Release is Json { version: Int, regions: Regions }
 
-// Releases all of the regions or none. Clearance is worked out again in the change that saves the
-// editions, so no restriction or rule can be added in between.
 fn release(supervisor: Supervisor, request: Request, id: Str, wanted: Release) -> Response {
-  database.write(request, supervisor.caller, (state, tx) => {
-    var note = error.found(state.notes.get(id))
-    if note.version != wanted.version {
-      fail error.conflict("that isn't the note's latest version", code: "wrong_version")
-    }
-
-    if not wanted.regions.all(region => note.pending.has(region)) {
-      fail error.conflict(
-        "the note isn't pending in every one of those regions",
-        code: "not_pending",
-      )
-    }
-
-    findings = state.facts_about(note, tx.now).findings()
-    for region in wanted.regions {
-      :cleared(disclosures) = findings.verdict(region)
-        else fail error.conflict("the note is held in at least one of those regions", code: "held")
-      state.editions.insert((id, region), Edition {
-        released_by: tx.user_id,
-        released_at: tx.now,
-        disclosures,
-      })
-    }
-
-    note.pending.retain(region => not wanted.regions.has(region))
-    note.released.extend(wanted.regions)
-    state.notes.put(id, note)
+  supervisor.write(request, (state, tx) => {
+    note = release_note(edit state, id, wanted, tx.user_id, tx.now)
     http.json_of(200, note.summary(id))
   })
+}
+
+// Releases all of the regions, or fails, and then the store saves nothing. Clearance is worked out
+// again in the change that saves the editions, so no restriction or rule can be added in between.
+fn release_note(edit state: State, id: Text, wanted: Release, by: Str, now: Moment) -> Note {
+  // It succeeds exactly when the version is the latest, and each region is pending and cleared.
+  claim succeeds
+    == ((old state).notes.row(id) is some(latest)
+      and latest.version == wanted.version
+      and every region in wanted.regions {
+        latest.pending.has(region)
+          and (old state).facts_about(latest, now).findings().verdict(region) is :cleared(_)
+      })
+
+  // Just the regions that were named get an edition.
+  claim if succeeds {
+    every key: (Text, Code) {
+      if key.0 == id and wanted.regions.has(key.1) {
+        (old state).editions.row(key) is none
+          and state.editions.row(key) is some(edition)
+          and edition.released_by == by
+          and edition.released_at == now
+      } else {
+        state.editions.row(key) == (old state).editions.row(key)
+      }
+    }
+  }
+
+  var note = error.found(state.notes.get(id))
+  if note.version != wanted.version {
+    fail error.conflict("that isn't the note's latest version", code: "wrong_version")
+  }
+
+  if not wanted.regions.all(region => note.pending.has(region)) {
+    fail error.conflict("the note isn't pending in every one of those regions", code: "not_pending")
+  }
+
+  findings = state.facts_about(note, now).findings()
+  add_editions(edit state.editions, id, wanted.regions, findings, by, now)
+  note.pending.retain(region => not wanted.regions.has(region))
+  note.released.extend(wanted.regions)
+  state.notes.put(id, note)
+  note
+}
+
+fn add_editions(
+  edit editions: Editions,
+  id: Text,
+  regions: [Code],
+  findings: Findings,
+  by: Str,
+  now: Moment,
+) {
+  claim succeeds == every region in regions { findings.verdict(region) is :cleared(_) }
+  claim if succeeds {
+    every key: (Text, Code) {
+      if key.0 == id and regions.has(key.1) {
+        (old editions).row(key) is none
+          and editions.row(key) is some(edition)
+          and edition.released_by == by
+          and edition.released_at == now
+          and findings.verdict(key.1) == :cleared(edition.disclosures)
+      } else {
+        identical(editions.row(key), (old editions).row(key))
+      }
+    }
+  }
+
+  for at, region in regions {
+    invariant every done in regions[..at] { findings.verdict(done) is :cleared(_) }
+    invariant every key: (Text, Code) {
+      if key.0 == id and regions[..at].has(key.1) {
+        (old editions).row(key) is none
+          and editions.row(key) is some(edition)
+          and edition.released_by == by
+          and edition.released_at == now
+          and findings.verdict(key.1) == :cleared(edition.disclosures)
+      } else {
+        identical(editions.row(key), (old editions).row(key))
+      }
+    }
+
+    :cleared(disclosures) = findings.verdict(region)
+      else fail error.conflict("the note is held in at least one of those regions", code: "held")
+    editions.insert((id, region), Edition { released_by: by, released_at: now, disclosures })
+  }
 }

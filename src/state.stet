@@ -52,24 +52,33 @@ pub State is saved_state.Stored {
   keeps_members = true
 
   // This runs after every change, whichever route made it. If a rule is broken, nothing is saved.
+  // Each `proved require` has the prover show that no route could break the rule above it.
   fn rules(before: State, after: State, edit tx: Tx) {
     // A new table won't compile until it's listed here.
     State { roles, regions, private_register, notes, editions } = after
 
     given_by_admin = roles.all_changes(before.roles, (_, _, _) => tx.role >= admin_rank)
-    tx.guard_rule("only an administrator gives someone a role", given_by_admin)
+    kept_given_by_admin =
+      tx.keeps_rule("only an administrator gives someone a role", given_by_admin)
+    proved require kept_given_by_admin
 
     // So a route can check its caller's role before its change begins, and nobody who wrote a note
     // can become the supervisor who releases it.
-    tx.guard_rule("a role never changes", roles.all_old_rows(before.roles, _ => false))
+    kept_roles_fixed =
+      tx.keeps_rule("a role never changes", roles.all_old_rows(before.roles, _ => false))
+    proved require kept_roles_fixed
 
     is_compliance = before.roles.get(tx.user_id) is some(:compliance)
     regions_kept =
       regions.all_changes(before.regions, (code, _, _) => is_compliance and regions.has(code))
-    tx.guard_rule("only compliance staff change a region, and none is removed", regions_kept)
+    kept_regions =
+      tx.keeps_rule("only compliance staff change a region, and none is removed", regions_kept)
+    proved require kept_regions
 
     may_change_register = is_compliance or private_register.is_same_as(before.private_register)
-    tx.guard_rule("only compliance staff change the register", may_change_register)
+    kept_may_change_register =
+      tx.keeps_rule("only compliance staff change the register", may_change_register)
+    proved require kept_may_change_register
 
     is_analyst = before.roles.get(tx.user_id) is some(:analyst)
     written_by_author = notes.all_changes(before.notes, (_, old_note, new_note) => {
@@ -77,40 +86,50 @@ pub State is saved_state.Stored {
         or (is_analyst and is_by(old_note, tx.user_id) and is_by(new_note, tx.user_id))
     })
 
-    tx.guard_rule("only the analyst who wrote a note changes its text", written_by_author)
+    kept_written_by_author =
+      tx.keeps_rule("only the analyst who wrote a note changes its text", written_by_author)
+    proved require kept_written_by_author
 
     is_versioned = notes.all_changes(before.notes, (_, old_note, new_note) => {
       (some(earlier), some(later)) = (old_note, new_note) else return true
       has_same_text(earlier, later) or later.version > earlier.version
     })
 
-    tx.guard_rule("new text has a new version", is_versioned)
+    kept_is_versioned = tx.keeps_rule("new text has a new version", is_versioned)
+    proved require kept_is_versioned
 
     is_supervisor = before.roles.get(tx.user_id) is some(:supervisor)
     released_by_supervisor = editions.all_changes(before.editions, ((id, region), _, _) => {
       is_supervisor and before.is_pending(id, region) and not after.is_pending(id, region)
     })
 
-    tx.guard_rule(
+    kept_released_by_supervisor = tx.keeps_rule(
       "only a supervisor releases an edition, and only one that's pending",
       released_by_supervisor,
     )
+    proved require kept_released_by_supervisor
 
     stays_as_released = editions.all_old_rows(before.editions, _ => false)
       and notes.all_changes(before.notes, (id, old_note, new_note) => {
         editions.count_under(id) == 0 or has_same_text(old_note, new_note)
       })
 
-    tx.guard_rule("what has been released never changes", stays_as_released)
+    kept_stays_as_released =
+      tx.keeps_rule("what has been released never changes", stays_as_released)
+    proved require kept_stays_as_released
 
     // By the rules above, a new edition comes with a change to its note.
     is_cleared = notes.all_changes(before.notes, (id, _, note) => {
       note is not some(changed) or after.has_cleared_new_editions(before, id, changed, tx.now)
     })
 
-    tx.guard_rule("an edition is cleared as it's released, and has its disclosures", is_cleared)
+    kept_is_cleared =
+      tx.keeps_rule("an edition is cleared as it's released, and has its disclosures", is_cleared)
+    proved require kept_is_cleared
   }
 }
+
+pub fn State.has_edition(self, id: Str) -> Bool { @editions.count_under(id) > 0 }
 
 fn State.is_pending(self, id: Str, region: Code) -> Bool {
   @notes.get(id) is some(note) and note.pending.has(region)
