@@ -23,22 +23,60 @@ type Required { rule: DisclosureRule, key: Text }
 
 pub type Verdict = held | cleared(disclosures: List<Text>)
 
+pub spec fn Facts.holds(self, region: Code) -> Bool {
+  any (_, restriction) in @restrictions {
+    @restricts(restriction) and is_for(restriction.regions, region)
+  }
+}
+
+pub spec fn Facts.requires(self, text: Text, region: Code) -> Bool {
+  any rule in @rules {
+    @applies(rule) and rule.text == text and is_for(rule.regions, region)
+  }
+}
+
+pub spec fn Facts.restricts(self, restriction: Restriction) -> Bool {
+  restriction.period.includes(@day)
+    and control.reaches_in(@holdings, restriction.company, restriction.threshold, @mentioned)
+}
+
+pub spec fn Facts.applies(self, rule: DisclosureRule) -> Bool {
+  rule.period.includes(@day) and match (rule.company, rule.threshold) {
+    (none, _) => true
+    (some(head), none) => @mentioned.has(head)
+    (some(head), some(threshold)) => control.reaches_in(@holdings, head, threshold, @mentioned)
+  }
+}
+
+pub spec fn Findings.holds(self, region: Code) -> Bool {
+  any (_, restriction) in @restrictions { is_for(restriction.regions, region) }
+}
+
+pub spec fn Findings.requires(self, text: Text, region: Code) -> Bool {
+  any found in @required {
+    found.rule.text == text and is_for(found.rule.regions, region)
+  }
+}
+
 pub fn Facts.findings(self) -> Findings {
   claim every entry in @restrictions {
-    if @is_restricted_by(entry.1) { result.restrictions.has(entry) }
+    if @restricts(entry.1) { result.restrictions.has(entry) }
   }
 
-  claim every entry in result.restrictions {
-    @restrictions.has(entry) and @is_restricted_by(entry.1)
-  }
+  claim every entry in result.restrictions { @restrictions.has(entry) and @restricts(entry.1) }
 
   claim every rule in @rules {
-    if @is_subject_to(rule) {
+    if @applies(rule) {
       any found in result.required { found.rule == rule }
     }
   }
 
-  claim every found in result.required { @rules.has(found.rule) and @is_subject_to(found.rule) }
+  claim every found in result.required { @rules.has(found.rule) and @applies(found.rule) }
+
+  claim every region: Code { result.holds(region) == @holds(region) }
+  claim every region: Code {
+    every text: Text { result.requires(text, region) == @requires(text, region) }
+  }
 
   Findings {
     restrictions: @restrictions.filter(entry => @is_restricted_by(entry.1)),
@@ -51,38 +89,23 @@ pub fn Facts.findings(self) -> Findings {
 fn Facts.is_restricted_by(self, restriction: Restriction) -> Bool {
   claim if @day < restriction.period.from { not result }
   claim if restriction.period.until is some(last) and last < @day { not result }
-  claim if restriction.period.includes(@day) {
-    result == @touches_group(restriction.company, restriction.threshold)
-  }
+  claim result == @restricts(restriction)
 
-  restriction.period.includes(@day) and @touches_group(restriction.company, restriction.threshold)
+  restriction.period.includes(@day)
+    and control.has_any_in_group(@holdings, restriction.company, restriction.threshold, @mentioned)
 }
 
 fn Facts.is_subject_to(self, rule: DisclosureRule) -> Bool {
-  claim result
-    == (rule.period.includes(@day) and match (rule.company, rule.threshold) {
-      (none, _) => true
-      (some(head), none) => @mentioned.has(head)
-      (some(head), some(percent)) => @touches_group(head, percent)
-    })
+  claim result == @applies(rule)
 
   if not rule.period.includes(@day) { return false }
   company = rule.company else return true
   threshold = rule.threshold else return @mentioned.has(company)
-  @touches_group(company, threshold)
-}
-
-fn Facts.touches_group(self, head: Text, threshold: Percent) -> Bool {
-  claim if control.group_of(@holdings, head, threshold) returns group {
-    result == any company in group { @mentioned.has(company) }
-  }
-
-  if @mentioned.has(head) { return true }
-  control.group_of(@holdings, head, threshold).any(company => @mentioned.has(company))
+  control.has_any_in_group(@holdings, company, threshold, @mentioned)
 }
 
 pub fn Findings.verdict(self, region: Code) -> Verdict {
-  claim (result is :held) == any entry in @restrictions { is_for(entry.1.regions, region) }
+  claim (result is :held) == @holds(region)
 
   // Each required disclosure appears exactly once, and nothing else does.
   claim if result is :cleared(disclosures) {
@@ -94,11 +117,7 @@ pub fn Findings.verdict(self, region: Code) -> Verdict {
   }
 
   claim if result is :cleared(disclosures) {
-    every text in disclosures {
-      any found in @required {
-        found.rule.text == text and is_for(found.rule.regions, region)
-      }
-    }
+    every text in disclosures { @requires(text, region) }
   }
 
   if @restrictions.any(entry => covers(entry.1.regions, region)) { return :held }
@@ -129,7 +148,7 @@ pub fn Findings.holding(self, regions: [Code]) -> List<(Text, Restriction)> {
   @restrictions.filter(entry => regions.any(region => covers(entry.1.regions, region)))
 }
 
-spec fn is_for(regions: Regions?, region: Code) -> Bool {
+pub spec fn is_for(regions: Regions?, region: Code) -> Bool {
   match regions {
     none => true
     some(listed) => any code in listed { code == region }
@@ -157,4 +176,8 @@ pub proof fn no_note_on_a_deal_gets_out(
   require company == deal.company
     or control.held_by(facts.holdings, [deal.company], company) >= Percentage(100).units
   claim facts.findings().verdict(region) is :held
+
+  chain: List<Text> = if company == deal.company { [company] } else { [deal.company, company] }
+  control.chain_reaches(facts.holdings, chain, deal.company, deal.threshold, facts.mentioned)
+  prove facts.holds(region)
 }

@@ -2,6 +2,7 @@
 //
 // A group starts as one company. Another joins it when the stakes that the group's members hold in
 // it add up to the threshold, and then its own stakes count too.
+part proofs/control
 
 pub type Percentage = Decimal(4)
 pub type Percent = Percentage where 0 < it <= 100, "must be over 0, and at most 100"
@@ -15,13 +16,79 @@ spec fn total_in(stakes: [Stake], company: Text) -> Int {
   stakes.sum(stake => if stake.company == company { stake.percent.units } else { 0 })
 }
 
-// How much of `company` these owners hold between them, in a Percent's units.
+// How much of `company` one owner holds, in a Percent's units.
+pub spec fn stake_of(holdings: Holdings, owner: Text, company: Text) -> Int {
+  claim result >= 0
+
+  if holdings.get(owner) is some(stakes) { total_in(stakes, company) } else { 0 }
+}
+
+// How much of it these owners hold between them.
 pub spec fn held_by(holdings: Holdings, owners: [Text], company: Text) -> Int {
-  owners.sum(owner => if holdings.get(owner) is some(stakes) {
-    total_in(stakes, company)
-  } else {
-    0
-  })
+  owners.sum(owner => stake_of(holdings, owner, company))
+}
+
+// Whether each company in `chain` is `head`, or is controlled by those before it, where
+// `stake(owner, company)` is what one holds of another. None is listed twice.
+pub spec fn is_chain(
+  chain: [Text],
+  head: Text,
+  threshold: Percent,
+  stake: fn(Text, Text) -> Int,
+) -> Bool {
+  every i in 0..chain.size {
+    not chain[..i].has(chain[i])
+      and (chain[i] == head or chain[..i].sum(owner => stake(owner, chain[i])) >= threshold.units)
+  }
+}
+
+// Whether one of `companies` is `head`, or is controlled by it.
+pub spec fn reaches(
+  head: Text,
+  threshold: Percent,
+  companies: Set<Text>,
+  stake: fn(Text, Text) -> Int,
+) -> Bool {
+  any chain: List<Text> {
+    is_chain(chain, head, threshold, stake) and any company in chain { companies.has(company) }
+  }
+}
+
+pub spec fn reaches_in(
+  holdings: Holdings,
+  head: Text,
+  threshold: Percent,
+  companies: Set<Text>,
+) -> Bool {
+  opaque
+  reaches(head, threshold, companies, (owner, company) => stake_of(holdings, owner, company))
+}
+
+pub fn has_any_in_group(
+  holdings: Holdings,
+  head: Text,
+  threshold: Percent,
+  companies: Set<Text>,
+) -> Bool {
+  claim result == reaches_in(holdings, head, threshold, companies)
+
+  if companies.has(head) {
+    proof chain_reaches(holdings, [head], head, threshold, companies)
+    return true
+  }
+
+  group = group_of(holdings, head, threshold)
+  prove is_chain_in(holdings, group, head, threshold)
+  proof chain_reaches(holdings, group, head, threshold, companies)
+  prove every chain: List<Text> {
+    if is_chain_in(holdings, chain, head, threshold) {
+      every company in chain { group.has(company) }
+    }
+  } by {
+    chain_is_in_group(holdings, chain, group, head, threshold)
+  }
+
+  group.any(company => companies.has(company))
 }
 
 // Returns `head` and every company that it controls.
@@ -46,10 +113,6 @@ pub fn group_of(holdings: Holdings, head: Text, threshold: Percent) -> List<Text
 
     invariant every company: Text {
       group.has(company) == (company == head or (totals.get(company) else 0) >= threshold.units)
-    }
-
-    invariant every i in 1..group.size {
-      held_by(holdings, group[..i], group[i]) >= threshold.units
     }
 
     invariant every i in 0..group.size { not group[..i].has(group[i]) }

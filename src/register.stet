@@ -1,7 +1,8 @@
 // The register is what compliance staff keep. Even its list of companies is only for them, since a
 // new entry may hint at a deal.
+part gathering, meaning, proofs/register
+
 import error
-import graph
 import json { Json }
 import time { Date }
 import server/store
@@ -86,20 +87,9 @@ pub fn Register.check_company(self, field: Str, code: Str) {
   }
 }
 
-// Gathers what may bear on a note with these texts. Only a rule about a company that's mentioned,
-// or about one of its owners, can reach the note, so the rest of the register isn't read.
+// Gathers what may bear on a note with these texts.
 pub fn Register.facts_about(self, texts: [Str], day: Date) -> Facts {
-  mentioned = @mentioned_in(texts)
-  holdings = @holdings_above(mentioned.keys(), day)
-  var restrictions = List<(Text, Restriction)>()
-  var rules = @disclosure_rules.all_with_key(it => it.company, every_note).to_list()
-  for company in mentioned.union(Set.of(holdings.keys())) {
-    restrictions.append(@restrictions.all_with_key(it => it.company, company).to_list())
-    rules.append(@disclosure_rules.all_with_key(it => it.company, company).to_list())
-  }
-
-  rules.sort_by(((id, _)) => id[..])  // the order in which they were added
-  Facts { day, mentioned, holdings, restrictions, rules: rules.map(((_, rule)) => rule) }
+  @facts_for(@mentioned_in(texts), day)
 }
 
 // Returns the codes of the companies that any of these texts mentions.
@@ -116,21 +106,4 @@ fn Register.mentioned_in(self, texts: [Str]) -> Set<Text> {
 
 fn Register.begins_a_name(self, run: Str) -> Bool {
   @companies.all_by(it => it.name_key).with_prefix(run).limit(1).count() > 0
-}
-
-// Returns the stakes that are held on `day` in these companies, in their owners, and so on upward.
-// No other stake has a bearing on who controls them.
-fn Register.holdings_above(self, companies: [Text], day: Date) -> Holdings {
-  var holdings = Map<Text, List<Stake>>()
-  for company in graph.reachable(companies, code => @links_to(code, day).map(link => link.owner)) {
-    for link in @links_to(company, day) {
-      holdings.get_or_insert(link.owner, []).push(Stake { company, percent: link.percent })
-    }
-  }
-
-  holdings
-}
-
-fn Register.links_to(self, company: Str, day: Date) -> List<Link> {
-  @links.all_with_key(it => it.company, company).values().filter(link => link.period.includes(day))
 }

@@ -33,6 +33,10 @@ test "a huge word, or a name that grows when it's folded, is just text" {
 
 fn march(day: Int) -> Date { Date.of(2027, 3, day) else panic("not a day in March") }
 
+fn Register.holdings_above(self, companies: [Text], day: Date) -> Holdings {
+  @holdings_in(@with_owners(Set.of(companies), day), day)
+}
+
 test "only the stakes above a company, on the day, are gathered" {
   var register = Register {}
   for id, (owner, company, first, last) in [
