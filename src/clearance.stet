@@ -109,10 +109,8 @@ pub fn Findings.verdict(self, region: Code) -> Verdict {
 
   // Each required disclosure appears exactly once, and nothing else does.
   claim if result is :cleared(disclosures) {
-    every found in @required {
-      if is_for(found.rule.regions, region) {
-        disclosures.count(text => wording(text) == wording(found.rule.text)) == 1
-      }
+    every text: Text {
+      if @requires(text, region) { has_once(disclosures, text) }
     }
   }
 
@@ -146,6 +144,10 @@ pub fn Findings.holding(self, regions: [Code]) -> List<(Text, Restriction)> {
   }
 
   @restrictions.filter(entry => regions.any(region => covers(entry.1.regions, region)))
+}
+
+pub spec fn has_once(disclosures: [Text], required: Text) -> Bool {
+  disclosures.count(text => wording(text) == wording(required)) == 1
 }
 
 pub spec fn is_for(regions: Regions?, region: Code) -> Bool {

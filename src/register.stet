@@ -89,11 +89,22 @@ pub fn Register.check_company(self, field: Str, code: Str) {
 
 // Gathers what may bear on a note with these texts.
 pub fn Register.facts_about(self, texts: [Str], day: Date) -> Facts {
+  claim identical(result.mentioned, @mentioned_in(texts))
+  claim every region: Code {
+    result.holds(region) == @holds(result.mentioned, day, region)
+  }
+
+  claim every region: Code {
+    every text: Text {
+      result.requires(text, region) == @requires(result.mentioned, day, text, region)
+    }
+  }
+
   @facts_for(@mentioned_in(texts), day)
 }
 
 // Returns the codes of the companies that any of these texts mentions.
-fn Register.mentioned_in(self, texts: [Str]) -> Set<Text> {
+pub fn Register.mentioned_in(self, texts: [Str]) -> Set<Text> {
   var codes = Set<Text>()
   for text in texts {
     for key in mentions.candidate_keys(text, run => @begins_a_name(run)) {

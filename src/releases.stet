@@ -48,6 +48,15 @@ fn release_note(edit state: State, id: Text, wanted: Release, by: Str, now: Mome
     }
   }
 
+  claim if succeeds { state.adds_only_allowed_editions(old state, by, now) }
+  claim if succeeds {
+    every region in wanted.regions {
+      state.editions.row((id, region)) is some(edition)
+        and state.notes.row(id) is some(saved)
+        and state.discloses_all(saved, region, edition)
+    }
+  }
+
   var note = error.found(state.notes.get(id))
   if note.version != wanted.version {
     fail error.conflict("that isn't the note's latest version", code: "wrong_version")

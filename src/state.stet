@@ -4,7 +4,7 @@ import json { Json }
 import server/saved_state { Tx }
 import server/store
 import ./clearance { Facts }
-import ./library { Editions, Note, Notes }
+import ./library { Edition, Editions, Note, Notes }
 import ./periods
 import ./register { Register }
 import ./terms { Code, Label }
@@ -126,6 +126,59 @@ pub State is saved_state.Stored {
     kept_is_cleared =
       tx.keeps_rule("an edition is cleared as it's released, and has its disclosures", is_cleared)
     proved require kept_is_cleared
+
+    // That guard shares its code with the route. This shares only the search for names and
+    // the calendar.
+    if not tx.skips_proof {
+      proved require after.adds_only_allowed_editions(before, tx.user_id, tx.now)
+    }
+  }
+}
+
+pub spec fn State.adds_only_allowed_editions(self, before: State, by: Str, now: Moment) -> Bool {
+  opaque
+
+  claim if identical(@editions, before.editions) { result }
+
+  every key: (Text, Code) {
+    if before.editions.row(key) is none and @editions.row(key) is some(edition) {
+      edition.released_by == by
+        and edition.released_at == now
+        and @notes.row(key.0) is some(note)
+        and may_go_out(@private_register, note.title, note.body, key.1, edition)
+    }
+  }
+}
+
+// Whether, on the day of its release, nothing holds the edition, and all its disclosures are
+// required.
+spec fn may_go_out(
+  register: Register,
+  title: Str,
+  body: Str,
+  region: Code,
+  edition: Edition,
+) -> Bool {
+  opaque
+  if register.mentioned_in([title, body]) returns mentioned {
+    if periods.london_day(edition.released_at) returns day {
+      not register.holds(mentioned, day, region)
+        and every text in edition.disclosures { register.requires(mentioned, day, text, region) }
+    }
+  }
+}
+
+// Whether the edition has each disclosure that's required exactly once. This isn't part of
+// `may_go_out`, because no `proved require` in `rules` is proved if it compares wordings.
+pub spec fn State.discloses_all(self, note: Note, region: Code, edition: Edition) -> Bool {
+  if @private_register.mentioned_in([note.title, note.body]) returns mentioned {
+    if periods.london_day(edition.released_at) returns day {
+      every text: Text {
+        if @private_register.requires(mentioned, day, text, region) {
+          clearance.has_once(edition.disclosures, text)
+        }
+      }
+    }
   }
 }
 
