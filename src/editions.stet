@@ -43,7 +43,15 @@ fn show(client: Client, id: Str) -> Published {
 fn published(state: State, id: Text, region: Code) -> Published? {
   claim (result is none) == (state.editions.row((id, region)) is none)
   claim if result is some(shown) {
-    state.editions.row((id, region))?.disclosures == shown.disclosures
+    shown.id == id
+      and shown.region == region
+      and state.editions.row((id, region)) is some(edition)
+      and shown.disclosures == edition.disclosures
+      and shown.released_at == edition.released_at
+  }
+
+  claim if result is some(shown) {
+    state.notes.row(id) is some(note) and shown.title == note.title and shown.body == note.body
   }
 
   Edition { released_at, disclosures, .. } = try state.editions.get((id, region))

@@ -1,5 +1,5 @@
 import server/scenarios { wait }
-import ./scenes { deal, disclosure, link, with_bank }
+import ./scenes { deal, disclosure, draft, link, with_bank }
 
 with scenarios
 
@@ -17,6 +17,22 @@ test "clients read only what has been released to their region, newest first" {
     listed = bank.uk_client.get("/editions")
     expect listed.text_at("items.0.id") == first and listed.text_at("items.1.id") == second
     expect bank.us_client.get("/editions").int_at("items.size") == 1
+  })
+}
+
+test "clients read the words that were reviewed, whatever the analyst does afterward" {
+  with_bank(bank => {
+    id = bank.submit("Buy.")
+    expect bank.analyst.put("/notes/{id}", draft("Second thoughts", "Hold.")).status() == 200
+    expect bank.release(id, ["uk"], version: 2).status() == 200
+    released = bank.uk_client.get("/editions/{id}")
+    expect released.text_at("title") == "Second thoughts" and released.text_at("body") == "Hold."
+
+    expect bank.analyst.put("/notes/{id}", draft("Third thoughts", "Sell.")).status() == 409
+    expect bank.analyst.delete("/notes/{id}").status() == 204
+    expect bank.analyst.put("/notes/{id}", draft("Third thoughts", "Sell.")).status() == 409
+    expect bank.uk_client.get("/editions/{id}").body == released.body
+    expect bank.uk_client.get("/editions").text_at("items.0.title") == "Second thoughts"
   })
 }
 

@@ -79,4 +79,9 @@ pub fn Note.summary(self, id: Str) -> NoteView {
   }
 }
 
-pub fn Note.view(self, id: Str) -> NoteView { NoteView { ..@summary(id), body: @body } }
+pub fn Note.view(self, id: Str) -> NoteView {
+  // A supervisor releases a note by the version that's shown beside its words.
+  claim result.version == @version and result.title == @title and result.body == @body
+
+  NoteView { ..@summary(id), body: @body }
+}

@@ -34,6 +34,16 @@ fn release_note(edit state: State, id: Text, wanted: Release, by: Str, now: Mome
           and (old state).facts_about(latest, now).findings().verdict(region) is :cleared(_)
       })
 
+  // The words stay those of the version that was named, and its other regions stay pending.
+  claim if succeeds {
+    (old state).notes.row(id) is some(reviewed)
+      and state.notes.row(id) is some(saved)
+      and saved.title == reviewed.title
+      and saved.body == reviewed.body
+      and saved.pending == reviewed.pending.filter(region => not wanted.regions.has(region))
+      and saved.released == reviewed.released + wanted.regions
+  }
+
   // Just the regions that were named get an edition.
   claim if succeeds {
     every key: (Text, Code) {

@@ -7,10 +7,10 @@ import server/http { Request }
 import server/verbs { Verbs }
 import ./access { Compliance, Reviewer }
 import ./entries { Entry }
-import ./library { NoteView, Status }
+import ./library { Note, NoteView, Status }
 import ./paging { Page, PageSize }
 import ./policy { Restriction }
-import ./state { database }
+import ./state { State, database }
 
 pub fn add_routes(edit router: http.Router<Text>) {
   router.read("GET /reviews", list)
@@ -40,14 +40,26 @@ fn show(_: Reviewer, request: Request, id: Str) -> Review {
   accounts = database.members()
   database.read(request, state => {
     note = error.found(state.notes.get(id))
-    findings = state.facts_about(note, now).findings()
-    clearance = note.pending.map(region => match findings.verdict(region) {
-      :held => PendingEdition { region, status: :held }
-      :cleared(disclosures) => PendingEdition { region, status: :cleared, disclosures }
-    })
-
+    clearance = clearance_of(state, note, now)
     author = accounts.get(note.author) else panic("accounts are never removed")
     Review { note: Flat(note.view(id)), author: author.name, clearance }
+  })
+}
+
+// A supervisor is shown what a release would decide, and of a held edition, just that it's held.
+fn clearance_of(state: State, note: Note, now: Moment) -> List<PendingEdition> {
+  claim result.size == note.pending.size
+  claim every i, region in note.pending {
+    result[i].region == region and match state.facts_about(note, now).findings().verdict(region) {
+      :held => result[i] == PendingEdition { region, status: :held }
+      :cleared(disclosures) => result[i].status is :cleared and result[i].disclosures == disclosures
+    }
+  }
+
+  findings = state.facts_about(note, now).findings()
+  note.pending.map(region => match findings.verdict(region) {
+    :held => PendingEdition { region, status: :held }
+    :cleared(disclosures) => PendingEdition { region, status: :cleared, disclosures }
   })
 }
 
