@@ -118,6 +118,11 @@ pub fn Findings.verdict(self, region: Code) -> Verdict {
     every text in disclosures { @requires(text, region) }
   }
 
+  // Whatever `wording` does, no text is repeated.
+  claim if result is :cleared(disclosures) {
+    every i in 0..disclosures.size { not disclosures[..i].has(disclosures[i]) }
+  }
+
   if @restrictions.any(entry => covers(entry.1.regions, region)) { return :held }
 
   var texts = List<Text>(), seen = Set<Str>()
