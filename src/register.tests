@@ -56,14 +56,29 @@ test "only the stakes above a company, on the day, are gathered" {
 
 // The rest of this file compares clearance with a slow model, in a world that's small enough for
 // links, rules and mentions to meet often.
-type Firm = acme | bolt | crux | dune | echo
-type Share = Int where 1 <= it <= 4  // in quarters
+type Firm = acme | bolt | crux | dune | echo | fern | gale
+type Nickname = north | north_star | star | starling
+
+// Sums of these often reach a threshold exactly, or miss it by the least that they can.
+table Share      | units: Int {
+  least          | 1
+  quarter        | 250_000
+  third          | 333_333
+  under_half     | 499_999
+  half           | 500_000
+  over_half      | 500_001
+  two_thirds     | 666_667
+  three_quarters | 750_000
+  whole          | 1_000_000
+}
+
 type Day = Int where 1 <= it <= 3
 type Days = always | from(Day) | until(Day) | only(Day)
 type Area = everywhere | uk | us
 type Notice = first | second | third
 
 data World {
+  aliases: List<(Firm, Nickname)>,
   links: List<(Firm, Firm, Share, Days)>,
   restrictions: List<(Firm, Share, Area, Days)>,
   rules: List<(Notice, (Firm, Share?)?, Area, Days)>,
@@ -82,16 +97,26 @@ fn Area.regions(self) -> terms.Regions? {
   if self is :everywhere { none } else { some([@name]) }
 }
 
-fn percent_of(share: Share) -> Percent { Percentage.units(share * 250_000) }
+fn percent_of(share: Share) -> Percent { Percentage.units(share.units) }
 
-fn World.register(self) -> Register {
-  var register = Register {}
+// Makes a register that had `earlier` have this world, by replacing, adding and removing entries.
+fn World.write_over(self, earlier: World, edit register: Register) {
   for firm in Firm.all {
-    register.companies.put(firm.name, Company { name: firm.name })
+    var aliases = List<Name>()
+    for (owner, nickname) in @aliases {
+      if owner == firm { aliases.push_unique(nickname.name) }
+    }
+
+    register.companies.put(firm.name, Company { name: firm.name, aliases })
   }
 
   for id, (owner, firm, share, days) in @links {
-    if owner == firm { continue }  // The service refuses these, and they'd change nothing.
+    if owner == firm {
+      // The service refuses such a link, and it would change nothing.
+      register.links.remove("{id}")
+      continue
+    }
+
     link = Link {
       owner: owner.name,
       company: firm.name,
@@ -123,7 +148,9 @@ fn World.register(self) -> Register {
     register.disclosure_rules.put(id.zero_pad(9), rule)
   }
 
-  register
+  for id in @links.size..earlier.links.size { register.links.remove("{id}") }
+  for id in @restrictions.size..earlier.restrictions.size { register.restrictions.remove("{id}") }
+  for id in @rules.size..earlier.rules.size { register.disclosure_rules.remove(id.zero_pad(9)) }
 }
 
 fn Days.has(self, day: Day) -> Bool {
@@ -140,10 +167,10 @@ fn World.reaches(self, head: Firm, threshold: Share, mentioned: [Firm], day: Day
   for _ in Firm.all {
     for firm in Firm.all {
       held = @links.sum(((owner, owned, share, days)) => {
-        if owned == firm and group.has(owner) and days.has(day) { Int(share) } else { 0 }
+        if owned == firm and group.has(owner) and days.has(day) { share.units } else { 0 }
       })
 
-      if held >= threshold { group.push_unique(firm) }
+      if held >= threshold.units { group.push_unique(firm) }
     }
   }
 
@@ -172,17 +199,42 @@ fn World.verdict(self, mentioned: [Firm], region: Area, day: Day) -> clearance.V
   :cleared(texts)
 }
 
-test "clearance agrees with a slow model" (world: World) {
-  register = world.register()
-  for in_title in Firm.all {
-    for in_body in Firm.all {
-      for day in 1..=3 {
-        findings =
-          register.facts_about(["On {in_title}", "We like {in_body}."], march(day)).findings()
-        for region in [Area.uk, Area.us] {
-          expect findings.verdict(region.name) == world.verdict([in_title, in_body], region, day)
-        }
+// Returns the firms that a text mentions if it has this nickname, which may have others inside it.
+fn World.known_as(self, written: Nickname) -> List<Firm> {
+  @aliases
+    .filter(
+      ((_, alias)) => alias == written or (written is :north_star and alias is :north | :star)
+    )
+    .map(((firm, _)) => firm)
+}
+
+fn World.expect_agrees(self, register: Register, texts: [Str], mentioned: [Firm]) {
+  for day in 1..=3 {
+    facts = register.facts_about(texts, march(day))
+    expect facts.mentioned == Set.of(mentioned.map(firm => "{firm}"))
+    findings = facts.findings()
+    for region in [Area.uk, Area.us] {
+      expect findings.verdict(region.name) == @verdict(mentioned, region, day)
+    }
+  }
+}
+
+test "clearance agrees with a slow model, as entries are replaced and removed" (
+  first: World,
+  second: World,
+) {
+  empty = World { aliases: [], links: [], restrictions: [], rules: [] }
+  var register = Register {}
+  for (earlier, world) in [(empty, first), (first, second)] {
+    world.write_over(earlier, edit register)
+    for in_title in Firm.all {
+      for in_body in Firm.all {
+        world.expect_agrees(register, ["On {in_title}", "We like {in_body}."], [in_title, in_body])
       }
+    }
+
+    for nickname in Nickname.all {
+      world.expect_agrees(register, ["We like {nickname}."], world.known_as(nickname))
     }
   }
 }

@@ -1,6 +1,6 @@
 import tasks
-import server/scenarios { day, wait }
-import ./scenes { deal, draft, link, quiet_period, with_bank }
+import server/scenarios { day, kill, start, wait }
+import ./scenes { deal, disclosure, draft, link, quiet_period, with_bank }
 
 with scenarios
 
@@ -20,6 +20,34 @@ test "clearance is checked again at release" {
     expect bank.analyst.get("/notes/{id}").text_at("status") == "released"
     expect bank.supervisor.get("/reviews").int_at("items.size") == 0
     expect bank.supervisor.get("/reviews?status=released").text_at("items.0.id") == id
+  })
+}
+
+test "a release goes by each entry as it was last replaced" {
+  with_bank(bank => {
+    cora = bank.compliance
+    bank.add_companies(["acme", "bolt", "crux"])
+    stake = bank.record("/links", link("acme", "crux", "60"))
+    restriction = bank.record("/restrictions", deal("crux"))
+    rule = bank.record("/disclosure-rules", disclosure("We own Crux.", "crux"))
+    _ = bank.record("/disclosure-rules", disclosure("Not advice."))
+    id = bank.submit("Buy Bolt.")
+
+    expect cora.put(stake, link("acme", "bolt", "50")).status() == 200
+    expect cora.put(restriction, deal("acme")).status() == 200
+    expect cora.put(rule, disclosure("We own Bolt.", "bolt")).status() == 200
+    if each(false, true) {
+      kill()
+      start([])
+    }
+
+    expect bank.release(id, ["uk"]).text_at("error") == "held"
+    expect bank.held_regions(bank.submit("Buy Crux.")) == []
+
+    expect cora.put(stake, link("acme", "bolt", "49.9999")).status() == 200
+    expect bank.release(id, ["uk"]).status() == 200
+    expect bank.uk_client.get("/editions/{id}").json_at("disclosures")
+      == `["We own Bolt.","Not advice."]`
   })
 }
 
