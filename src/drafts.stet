@@ -1,12 +1,15 @@
 // The routes by which analysts submit their notes. None of them looks at the register, so neither a
 // reply nor the time that it takes can give a restriction away.
+//
+// Each handler only passes its inputs to a function that secrecy.stet covers, so put any logic
+// there.
 import codec
 import error
 import json { Json }
 import server/http { Created, Reply, Request, Response }
 import server/verbs { Verbs }
 import ./access { Analyst }
-import ./library { Body, Note, NoteView }
+import ./library { Body, Note, Notes, NoteView }
 import ./paging { Page, Wanted }
 import ./state { database, State }
 import ./terms { Code, Label, Regions }
@@ -26,59 +29,75 @@ pub fn add_routes(edit router: http.Router<Text>) {
 }
 
 // With no `regions`, it's meant for all that there are.
-data Draft is Json { title: Label, body: Body, regions: Regions? = none }
+pub data Draft is Json { title: Label, body: Body, regions: Regions? = none }
 
 fn submit(analyst: Analyst, request: Request, draft: Draft) -> Response {
   // An id from `tx.new_id` has a counter in it, whose gaps would show changes to the register.
   id = codec.hex(Random.bytes(16))
-  analyst.write(request, (state, tx) => {
-    if state.notes.count_by(it => it.pending_author, tx.user_id) >= max_pending_notes {
-      fail error.conflict("you have too many pending notes", code: "too_many_notes")
-    }
+  analyst.write(request, (state, tx) => add_note(edit state, tx.user_id, id, draft, tx.now))
+}
 
-    note = note_from(state, draft, tx.user_id, version: 1, now: tx.now)
-    if state.has_edition(id) { panic("a random id is already in use") }
-    state.notes.insert(id, note)
-    Created(note.view(id)).respond()
-  })
+pub fn add_note(edit state: State, author: Str, id: Str, draft: Draft, now: Moment) -> Response {
+  if state.notes.count_by(it => it.pending_author, author) >= max_pending_notes {
+    fail error.conflict("you have too many pending notes", code: "too_many_notes")
+  }
+
+  note = note_from(state, draft, author, version: 1, now: now)
+  if state.has_edition(id) { panic("a random id is already in use") }
+  state.notes.insert(id, note)
+  Created(note.view(id)).respond()
 }
 
 fn revise(analyst: Analyst, request: Request, id: Str, draft: Draft) -> Response {
-  analyst.write(request, (state, tx) => {
-    current = own_note(state, tx.user_id, id)
-    if state.has_edition(id) { fail already_released() }
+  analyst.write(request, (state, tx) => revise_note(edit state, tx.user_id, id, draft, tx.now))
+}
 
-    note = note_from(state, draft, tx.user_id, version: current.version + 1, now: tx.now)
-    state.notes.put(id, note)
-    http.json_of(200, note.view(id))
-  })
+pub fn revise_note(edit state: State, author: Str, id: Str, draft: Draft, now: Moment) -> Response {
+  current = own_note(state, author, id)
+  if state.has_edition(id) { fail already_released() }
+
+  note = note_from(state, draft, author, version: current.version + 1, now: now)
+  state.notes.put(id, note)
+  http.json_of(200, note.view(id))
+}
+
+fn withdraw(analyst: Analyst, request: Request, id: Str) -> Response {
+  analyst.write(request, (state, tx) => withdraw_note(edit state, tx.user_id, id))
 }
 
 // Withdraws the editions that are pending, and the note itself if none has been released.
-fn withdraw(analyst: Analyst, request: Request, id: Str) -> Response {
-  analyst.write(request, (state, tx) => {
-    note = own_note(state, tx.user_id, id)
-    if note.pending.is_empty() { fail already_released() }
+pub fn withdraw_note(edit state: State, author: Str, id: Str) -> Response {
+  note = own_note(state, author, id)
+  if note.pending.is_empty() { fail already_released() }
 
-    if state.has_edition(id) {
-      state.notes.put(id, Note { ..note, pending: [] })
-    } else {
-      state.notes.remove(id)
-    }
+  if state.has_edition(id) {
+    state.notes.put(id, Note { ..note, pending: [] })
+  } else {
+    state.notes.remove(id)
+  }
 
-    http.empty(204)
-  })
+  http.empty(204)
 }
 
 fn list(analyst: Analyst, request: Request, wanted: Wanted) -> Page<NoteView> {
-  database.read(request, state => {
-    newest_first = state.notes.all_by(it => it.author).under(analyst.caller.id).reversed()
-    Page(newest_first.page(wanted.cursor, wanted.limit, (id, note) => note.summary(id)))
-  })
+  database.read(request, state => list_notes(state, analyst.caller.id, wanted))
+}
+
+pub fn list_notes(state: State, author: Str, wanted: Wanted) -> Page<NoteView> {
+  newest_first(state.notes, author, wanted)
+}
+
+fn newest_first(notes: Notes, author: Str, wanted: Wanted) -> Page<NoteView> {
+  own = notes.all_by(it => it.author).under(author).reversed()
+  Page(own.page(wanted.cursor, wanted.limit, (id, note) => note.summary(id)))
 }
 
 fn show(analyst: Analyst, id: Str) -> NoteView {
-  own_note(database.state(), analyst.caller.id, id).view(id)
+  show_note(database.state(), analyst.caller.id, id)
+}
+
+pub fn show_note(state: State, author: Str, id: Str) -> NoteView {
+  own_note(state, author, id).view(id)
 }
 
 // Another analyst's note gets 404, as if it didn't exist.

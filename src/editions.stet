@@ -1,10 +1,13 @@
 // The routes by which clients read the editions of their own region.
+//
+// Each handler only passes its inputs to a function that secrecy.stet covers, so put any logic
+// there.
 import error
 import json { Json }
 import server/http { Request }
 import server/verbs { Verbs }
 import ./access { Client }
-import ./library { Edition, Note }
+import ./library { Edition, Editions, Note, Notes }
 import ./paging { Page, Wanted }
 import ./state { database, State }
 import ./terms { Code }
@@ -15,18 +18,24 @@ pub fn add_routes(edit router: http.Router<Text>) {
 }
 
 // `id` is the note's.
-data Headline is Json { id: Text, title: Text, released_at: Moment }
+pub data Headline is Json { id: Text, title: Text, released_at: Moment }
 
 fn list(client: Client, request: Request, wanted: Wanted) -> Page<Headline> {
-  database.read(request, state => {
-    newest_first = state.editions.all_by(it => it.region).under(client.region).reversed()
-    Page(newest_first.page(wanted.cursor, wanted.limit, ((id, _), edition) => {
-      Headline { id, title: released_note(state, id).title, released_at: edition.released_at }
-    }))
-  })
+  database.read(request, state => headlines(state, client.region, wanted))
 }
 
-data Published is Json {
+pub fn headlines(state: State, region: Code, wanted: Wanted) -> Page<Headline> {
+  newest_first(state.editions, state.notes, region, wanted)
+}
+
+fn newest_first(editions: Editions, notes: Notes, region: Code, wanted: Wanted) -> Page<Headline> {
+  in_region = editions.all_by(it => it.region).under(region).reversed()
+  Page(in_region.page(wanted.cursor, wanted.limit, ((id, _), edition) => {
+    Headline { id, title: released_note(notes, id).title, released_at: edition.released_at }
+  }))
+}
+
+pub data Published is Json {
   id: Text,
   region: Text,
   title: Text,
@@ -40,7 +49,7 @@ fn show(client: Client, id: Str) -> Published {
 }
 
 // A note that's pending or held in this region looks like one that doesn't exist.
-fn published(state: State, id: Text, region: Code) -> Published? {
+pub fn published(state: State, id: Text, region: Code) -> Published? {
   claim (result is none) == (state.editions.row((id, region)) is none)
   claim if result is some(shown) {
     shown.id == id
@@ -55,10 +64,10 @@ fn published(state: State, id: Text, region: Code) -> Published? {
   }
 
   Edition { released_at, disclosures, .. } = try state.editions.get((id, region))
-  Note { title, body, .. } = released_note(state, id)
+  Note { title, body, .. } = released_note(state.notes, id)
   Published { id, region, title, body, disclosures, released_at }
 }
 
-fn released_note(state: State, id: Str) -> Note {
-  state.notes.get(id) else panic("a note that has an edition is never removed")
+fn released_note(notes: Notes, id: Str) -> Note {
+  notes.get(id) else panic("a note that has an edition is never removed")
 }

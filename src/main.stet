@@ -25,6 +25,7 @@ import ./editions
 import ./regions
 import ./releases
 import ./reviews
+import ./secrecy
 import ./state { admin_rank, database }
 
 fn add_routes(edit router: http.Router<Text>) {
