@@ -1,10 +1,8 @@
-// Scenes about the whole server: who may call what, what gives a secret away, and what survives a
-// failure.
+// Scenes about the whole server: who may call what, and what survives a failure.
 import tasks
 import server/access_test { Customer }
 import server/request_search
 import server/scenarios { TestClient, anonymous }
-import server/two_worlds
 import ./scenes {
   Bank, added, deal, disclosure, draft, link, new_client, open_bank, quiet_period, signed_in,
   with_bank, with_server,
@@ -50,60 +48,6 @@ test "each route refuses every role but its own" {
         }
       }
     }
-  })
-}
-
-// Adds a note on a subsidiary of Acme that's out in the UK, and returns the id of one that's
-// pending.
-fn Bank.cover_bolt(self) -> Text {
-  @add_companies(["acme", "bolt"])
-  _ = @record("/links", link("acme", "bolt", "80"))
-  _ = @record("/disclosure-rules", disclosure("We make a market.", "bolt"))
-  expect @release(@submit("Hold Bolt."), ["uk"]).status() == 200
-  @submit("Buy Bolt.")
-}
-
-// This runs in two worlds, and there's a deal in only one. The outsiders then try every route, and
-// the test fails if they're sent anything different.
-test "analysts, clients and administrators can't tell that there's a deal" {
-  set_time_limit(5m)
-  two_worlds.run(with_server, worlds => {
-    bank = open_bank()
-    id = bank.cover_bolt()
-    _ = worlds.secretly(
-      owner: bank.compliance,
-      outsiders: [bank.analyst, bank.uk_client, bank.admin],
-      () => bank.compliance.post("/restrictions", deal("acme")),
-    )
-
-    expect bank.analyst.put("/notes/{id}", draft("Acme", "Sell Bolt.")).status() == 200
-    _ = bank.submit("Buy Acme.")
-  })
-}
-
-test "a supervisor can't tell a deal from a quiet period" {
-  set_time_limit(5m)
-  two_worlds.run(with_server, worlds => {
-    bank = open_bank()
-    id = bank.cover_bolt()
-    _ = worlds.secretly_either(
-      owner: bank.compliance,
-      outsiders: [bank.supervisor],
-      () => bank.compliance.post("/restrictions", deal("acme")),
-      () => bank.compliance.post("/restrictions", quiet_period("bolt")),
-    )
-
-    expect bank.release(id, ["uk"]).status() == 409
-  })
-}
-
-test "a refused release leaves no trace for the analyst" {
-  with_bank(bank => {
-    id = bank.cover_bolt()
-    awaiting_review = bank.analyst.get("/notes/{id}").body
-    _ = bank.record("/restrictions", deal("acme"))
-    expect bank.release(id, ["uk"]).text_at("error") == "held"
-    expect bank.analyst.get("/notes/{id}").body == awaiting_review
   })
 }
 

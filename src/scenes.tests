@@ -146,3 +146,13 @@ pub fn Bank.release(self, id: Str, regions: List<Text>, version: Int = 1) -> Rep
     json.object().put("version", version).put("regions", regions).finish(),
   )
 }
+
+// Adds a note on a subsidiary of Acme that's out in the UK, and returns the id of one that's
+// pending.
+pub fn Bank.cover_bolt(self) -> Text {
+  @add_companies(["acme", "bolt"])
+  _ = @record("/links", link("acme", "bolt", "80"))
+  _ = @record("/disclosure-rules", disclosure("We make a market.", "bolt"))
+  expect @release(@submit("Hold Bolt."), ["uk"]).status() == 200
+  @submit("Buy Bolt.")
+}

@@ -55,6 +55,8 @@ pub fn register_changes_no_reply(
   claim result
 
   var elsewhere = copy state
+
+  // allow(lost-edit): this copy is only compared, and never saved.
   elsewhere.register() = copy other
   here = outcome_of(edit state, ask, now)
   there = outcome_of(edit elsewhere, ask, now)
