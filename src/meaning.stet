@@ -62,3 +62,59 @@ spec fn Register.stake(self, owner: Text, company: Text, day: Date) -> Int {
 spec fn Link.share(self, owner: Text, company: Text) -> Int {
   if @owner == owner and @company == company { @percent.units } else { 0 }
 }
+
+// The definitions above could be wrong, so the two claims below put the harms in terms of rows.
+//
+// No note gets out on a company that's one or two links below a deal's, if each link gives control.
+pub proof fn deal_holds_subsidiaries(
+  register: Register,
+  deal: (Text, Restriction),
+  upper: (Text, Link),
+  lower: (Text, Link),
+  mentioned: Set<Text>,
+  day: Date,
+  region: Code,
+) {
+  require register.restrictions.entries().has(deal)
+  require deal.1.kind is :confidential_deal and deal.1.period.includes(day)
+  require every link in [upper, lower] {
+    register.links.entries().has(link)
+      and link.1.period.includes(day)
+      and link.1.percent >= deal.1.threshold
+  }
+
+  require upper.1.owner == deal.1.company and (lower == upper or lower.1.owner == upper.1.company)
+  require mentioned.has(lower.1.company)
+  claim register.holds(mentioned, day, region)
+
+  (head, child, last) = (deal.1.company, upper.1.company, lower.1.company)
+  chain: List<Text> = if last == head or last == child {
+    [head, child]
+  } else {
+    [head, child, last]
+  }
+
+  prove register.stake(head, child, day) >= deal.1.threshold.units
+  prove register.stake(lower.1.owner, last, day) >= deal.1.threshold.units
+  prove register.has_chain(chain, head, deal.1.threshold, day)
+  prove register.reaches(head, deal.1.threshold, mentioned, day)
+}
+
+// No note is held unless it mentions a restricted company, or one that somebody has a stake in.
+pub proof fn unrelated_note_is_free(
+  register: Register,
+  mentioned: Set<Text>,
+  day: Date,
+  region: Code,
+) {
+  require every (_, restriction) in register.restrictions.entries() {
+    not mentioned.has(restriction.company)
+  }
+
+  require every (_, link) in register.links.entries() { not mentioned.has(link.company) }
+  claim not register.holds(mentioned, day, region)
+
+  prove every company in mentioned {
+    every owner: Text { register.stake(owner, company, day) == 0 }
+  }
+}
