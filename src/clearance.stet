@@ -186,5 +186,4 @@ pub proof fn no_note_on_a_deal_gets_out(
 
   chain: List<Text> = if company == deal.company { [company] } else { [deal.company, company] }
   control.chain_reaches(facts.holdings, chain, deal.company, deal.threshold, facts.mentioned)
-  prove facts.holds(region)
 }

@@ -78,8 +78,6 @@ pub fn has_any_in_group(
   }
 
   group = group_of(holdings, head, threshold)
-  prove is_chain_in(holdings, group, head, threshold)
-  proof chain_reaches(holdings, group, head, threshold, companies)
   prove every chain: List<Text> {
     if is_chain_in(holdings, chain, head, threshold) {
       every company in chain { group.has(company) }

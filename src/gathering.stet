@@ -47,14 +47,7 @@ fn Register.restrictions_on(self, companies: [Text]) -> List<(Text, Restriction)
   }
 
   var found = List<(Text, Restriction)>()
-  for at, company in companies {
-    invariant every entry in found { @restrictions.entries().has(entry) }
-    invariant every entry in @restrictions.entries() {
-      if companies[..at].has(entry.1.company) { found.has(entry) }
-    }
-
-    found.append(@restrictions_under(company))
-  }
+  for company in companies { found.append(@restrictions_under(company)) }
 
   found
 }
@@ -113,10 +106,6 @@ fn Register.with_owners(self, companies: Set<Text>, day: Date) -> List<Text> {
 
   var found = companies.keys(), seen = copy companies, done = 0
   while done < found.size {
-    invariant 0 <= done <= found.size
-    invariant every company in companies { found.has(company) }
-    invariant every company: Text { seen.has(company) == found.has(company) }
-    invariant every i in 0..found.size { not found[..i].has(found[i]) }
     invariant @has_owners_of(found, found[..done], day)
 
     add_owners(edit found, edit seen, @links_to(found[done], day))

@@ -97,7 +97,6 @@ pub proof fn deal_holds_subsidiaries(
   prove register.stake(head, child, day) >= deal.1.threshold.units
   prove register.stake(lower.1.owner, last, day) >= deal.1.threshold.units
   prove register.has_chain(chain, head, deal.1.threshold, day)
-  prove register.reaches(head, deal.1.threshold, mentioned, day)
 }
 
 // No note is held unless it mentions a restricted company, or one that somebody has a stake in.

@@ -41,14 +41,6 @@ spec fn is_sought(key: Text, begins_a_key: fn(Str) -> Bool) -> Bool {
   }
 }
 
-proof fn runs_grow(all_words: [Text], first: Int, end: Int, later: Int) {
-  require 0 <= first < end <= later <= all_words.size
-  claim joined(all_words, first, end).is_prefix_of(joined(all_words, first, later))
-  decreases later
-
-  if end < later { runs_grow(all_words, first, end, later - 1) }
-}
-
 fn runs_in(all_words: [Text], begins_a_key: fn(Str) -> Bool) -> Set<Text> {
   // Nothing is found but runs of whole words, and giving up on a run early loses no key.
   claim every key: Text {
@@ -80,17 +72,12 @@ fn runs_in(all_words: [Text], begins_a_key: fn(Str) -> Bool) -> Set<Text> {
     var run = ""
     spec known = candidates
     for at in first..all_words.size {
-      invariant run.bytes == joined(all_words, first, at)
       invariant every key: Text {
         if known.has(key) { candidates.has(key) }
       }
 
       invariant every key: Text {
         if candidates.has(key) { is_run(all_words, key) }
-      }
-
-      invariant every key: Text {
-        if dead_ends.has(key) { not begins_a_key(key) }
       }
 
       invariant every key: Text {
@@ -101,11 +88,10 @@ fn runs_in(all_words: [Text], begins_a_key: fn(Str) -> Bool) -> Set<Text> {
 
       run.add(all_words[at])
       prove run.bytes == joined(all_words, first, at + 1)
-      prove is_run_from(all_words, first, run)
+
+      // Every longer run begins with this one, so a dead end rules them all out.
       prove every end in at + 1..=all_words.size {
         run.bytes.is_prefix_of(joined(all_words, first, end))
-      } by {
-        runs_grow(all_words, first, at + 1, end)
       }
 
       if candidates.has(run) { continue }

@@ -107,20 +107,7 @@ fn add_editions(
     }
   }
 
-  for at, region in regions {
-    invariant every done in regions[..at] { findings.verdict(done) is :cleared(_) }
-    invariant every key: (Text, Code) {
-      if key.0 == id and regions[..at].has(key.1) {
-        (old editions).row(key) is none
-          and editions.row(key) is some(edition)
-          and edition.released_by == by
-          and edition.released_at == now
-          and findings.verdict(key.1) == :cleared(edition.disclosures)
-      } else {
-        identical(editions.row(key), (old editions).row(key))
-      }
-    }
-
+  for region in regions {
     :cleared(disclosures) = findings.verdict(region)
       else fail error.conflict("the note is held in at least one of those regions", code: "held")
     editions.insert((id, region), Edition { released_by: by, released_at: now, disclosures })

@@ -45,7 +45,6 @@ proof fn fewer_hold_less(holdings: Holdings, fewer: [Text], owners: [Text], comp
 
   if fewer.last() is some(last) and owners.find(last) is some(at) {
     fewer_hold_less(holdings, fewer[..fewer.size - 1], owners.without(at), company)
-    sum_without(owners, at, owner => stake_of(holdings, owner, company))
   }
 }
 

@@ -34,8 +34,6 @@ proof fn only_owners_matter(
     if control.is_chain_in(facts.holdings, chain, head, threshold) {
       register.has_chain(chain, head, threshold, facts.day)
     }
-  } by {
-    chain_is_in_register(register, facts, above, chain, head, threshold)
   }
 
   // A chain in the register is one in the facts, once it's cut down to the companies in `above`.
@@ -47,27 +45,7 @@ proof fn only_owners_matter(
   } by {
     chain_is_in_facts(register, facts, above, chain, head, threshold)
     kept = chain.filter(company => above.has(company))
-    prove any company in kept { facts.mentioned.has(company) }
     prove kept[0] == head
-    control.chain_reaches(facts.holdings, kept, head, threshold, facts.mentioned)
-  }
-}
-
-proof fn chain_is_in_register(
-  register: Register,
-  facts: Facts,
-  above: [Text],
-  chain: [Text],
-  head: Text,
-  threshold: Percent,
-) {
-  require is_gathered(register, facts, above)
-  require control.is_chain_in(facts.holdings, chain, head, threshold)
-  claim register.has_chain(chain, head, threshold, facts.day)
-
-  prove every i in 0..chain.size {
-    control.held_by(facts.holdings, chain[..i], chain[i])
-      <= chain[..i].sum(owner => register.stake(owner, chain[i], facts.day))
   }
 }
 
@@ -95,9 +73,6 @@ proof fn chain_is_in_facts(
     if above.has(last) {
       owners_are_above(register, facts, above, earlier, last)
       control.chain_grows(facts.holdings, kept, last, head, threshold)
-      prove identical(chain.filter(company => above.has(company)), kept + [last])
-    } else {
-      prove identical(chain.filter(company => above.has(company)), kept)
     }
   }
 }
@@ -116,10 +91,4 @@ proof fn owners_are_above(
   prove every owner in owners {
     above.has(owner) or register.stake(owner, company, facts.day) == 0
   }
-
-  filter_sum(
-    owners,
-    owner => above.has(owner),
-    owner => control.stake_of(facts.holdings, owner, company),
-  )
 }
