@@ -32,6 +32,8 @@ SPEC.md leaves these open. Each has the answer that the program gives today.
   punctuation, and "&" is "and". "Rolls Royce" is "Rolls-Royce", but "seashell" isn't "Shell".
 - Short forms, misspellings and look-alike letters from other alphabets aren't found unless they're
   aliases. "Acme plc" needs the alias "Acme".
+- Raised and lowered digits, and signs such as "™" and "Ⅲ", count as punctuation. So a note's "O₂"
+  isn't the name "O2".
 - A name that's also an ordinary word is found wherever that word is. Nobody can override a hold:
   the note or the register has to change.
 - Clearance uses the links, names and rules of the day of release, and not of submission.
@@ -39,7 +41,6 @@ SPEC.md leaves these open. Each has the answer that the program gives today.
   over 100%, so that stale data never stops a takeover being recorded.
 - Disclosures that differ only in case and in the spacing around their words are one. Any other
   difference counts, even an accent or a comma. They're listed in the order that their rules were added.
-- A note's findings list a restriction only if it holds one of the note's pending regions.
 - Analysts aren't shown mentions, disclosures or quiet periods either.
 - A note with no `regions` is meant for those that exist when it's submitted or revised.
 - A note is pending while any of its regions is. A release takes all the regions that it names, or none.

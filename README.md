@@ -58,7 +58,7 @@ Bodies are JSON, and `?` marks a field that may be left out. `POST /login` takes
 | | `GET`, `POST /restrictions` | `kind`: `"confidential_deal"` or `"quiet_period"`, `company`, `threshold`, `period`, `regions?` (quiet periods only), `reason?` |
 | | `GET`, `POST /disclosure-rules` | `text`, `period`, `company?`, `threshold?`, `regions?` |
 | | `PUT`, `DELETE` any of those three with `/:id` | |
-| | `GET /reviews/:id/findings` | The companies mentioned, and the restrictions that hold the note |
+| | `GET /reviews/:id/findings` | The companies mentioned, and the restrictions that hold any of the note's pending regions |
 | Analyst | `GET`, `POST /notes`; `GET`, `PUT`, `DELETE /notes/:id` | `title`, `body`, `regions?` |
 | Supervisor or compliance | `GET /reviews` | Pending notes, or with `?status=released` the others |
 | | `GET /reviews/:id` | The note, and each pending region as `held`, or `cleared` with its disclosures |
@@ -76,28 +76,42 @@ Bodies are JSON, and `?` marks a field that may be left out. `POST /login` takes
 NOTES.md has the decisions that SPEC.md left open.
 
 ## What's proved, checked and tested
-**Proved,** given the mentions, stakes and rules that were gathered for a note:
-- A company's group has every company whose stakes, held within the group, reach the threshold. Each
-  member is controlled by those that joined before it, and no stake counts twice.
-- A region is held exactly when a restriction is in force on the day, covers that region, and has a
-  mentioned company in its group. A deal holds every region for a note on its company, or on one that
-  it wholly owns.
-- A cleared region's disclosures have each required wording exactly once, and nothing else. Whether
-  two texts have the same wording is only tested.
-- A client's lookup finds a note only if it has an edition in the region that's looked up, and shows
-  that edition's disclosures.
+The proofs take the server library's word for the store and for who is signed in. They say nothing of
+a request that panics or runs out of time, which saves nothing.
 
-**Checked on every change,** which is refused otherwise: only compliance staff change the register,
-only a note's author changes its text, and only a supervisor releases it. An edition is clear and
-has its disclosures as it's saved, and never changes afterward.
+**Proved of every route,** and also checked as each change is saved:
+- Only compliance staff change the regions and the register. Only an administrator gives someone a
+  role, and it never changes.
+- Only a note's author changes its text, and new text has a new version.
+- Only a supervisor releases an edition, and only one that's pending. After that, neither the edition
+  nor its note's text changes.
+- No edition is released while any restriction in the register holds it, and it has no disclosure that
+  a rule doesn't require. That's for the companies that were found in its title and body.
+
+**Proved of the functions that the routes call:**
+- A region is held exactly when some restriction in the register is in force on the day, covers that
+  region, and is on a company that was found or on one that controls it. Control counts every link
+  that's in force, through any number of companies, and no stake twice. src/meaning.stet defines this.
+- A release is accepted exactly when it names the latest version, and each of its regions is pending
+  and not held. Just those regions get an edition, and each has every required wording exactly once.
+- A review shows what a release would decide at that moment, and of a held region, only that it's held.
+- A client's lookup finds a note only if it has an edition in the region that's looked up. It shows
+  that edition's disclosures, with the title and body of the version that was released.
+- Nothing in the register changes the reply or the refusal that `/notes` or `/editions` gives, or what
+  they save. That covers the seven routes that are listed in src/secrecy.stet, and not their timing.
+- The search for names finds only runs of whole words. It finds every run that spells a name, provided
+  that the index of names answers rightly.
 
 **Checked by the compiler:** the modules that serve analysts and clients don't call the functions
-that open the register.
+that open the register, and no route opts out of the proofs.
 
 **Only tested:**
-- Finding mentions, and gathering the stakes and rules that bear on a note, which is compared with a
-  slow model.
-- Which roles may call each route, and that a supervisor releases only the version that they name.
-- That analysts and clients get the same replies with a deal as without, and supervisors the same
-  for a deal as for a quiet period in every region.
+- The rest of finding companies: splitting a text into words, ignoring case and accents, and the index
+  of names. The tests draw spellings and near misses, and try every character.
+- Which texts have the same wording, the order of disclosures, and which day it is in London.
+- That each handler passes on the real caller and inputs, which roles may read each route, and what's
+  in each list, including a note's findings.
+- That no route tells an analyst or a client of a deal that's added, changed, removed or has lapsed,
+  of the entries that come with one, or of a quiet period. Supervisors get the same replies for a deal
+  as for a quiet period in every region.
 - Races, crashes and disk failures, and a note of the largest size against 10,000 companies.

@@ -1,13 +1,16 @@
 // A service that clears bank research for publication.
 //
 // What enforces each of the rules in NOTES.md:
-// 1. No held edition is released: clearance.stet's claims, and `State.rules`, which clears each new
-//    edition again.
-// 2. A restriction reaches just the controlled companies: the claims in control.stet.
-// 3. A hold stays secret: it's never saved, and package.stet keeps the register from the routes of
-//    analysts and clients.
-// 4. Each disclosure appears once: the claims on `Findings.verdict`, and `State.rules`.
-// 5. Clients read only what was released: editions.stet, a release's `version`, and `State.rules`.
+// 1. No held edition is released: `State.rules`, which is proved of every route, in the terms of
+//    meaning.stet.
+// 2. A restriction reaches just the controlled companies: the claims in control.stet and
+//    gathering.stet.
+// 3. A hold stays secret: it's never saved, package.stet keeps the register from the routes of
+//    analysts and clients, and secrecy.stet proves that it changes none of their notes or editions.
+// 4. Each disclosure appears once: the claims on `Findings.verdict` and in releases.stet, and
+//    `State.rules`.
+// 5. Clients read only what was released: the claims in editions.stet and releases.stet, and
+//    `State.rules`.
 // 6. Only compliance staff change the register: access.stet, and `State.rules`.
 
 import cores
