@@ -1,6 +1,7 @@
+import json
 import tasks
 import server/scenarios { day, kill, start, wait }
-import ./scenes { deal, disclosure, draft, link, quiet_period, with_bank }
+import ./scenes { Bank, deal, disclosure, draft, link, quiet_period, with_bank }
 
 with scenarios
 
@@ -106,4 +107,29 @@ test "when two releases and a revision race, exactly one succeeds" {
     expect bank.analyst.get("/notes/{id}").text_at("body")
       == if statuses[0] == 200 { "Sell." } else { "Buy." }
   })
+}
+
+// Whether a deal on the company with this name stops the release of a note with this body.
+fn Bank.deal_holds(self, name: Str, body: Str) -> Bool {
+  expect @compliance.put("/companies/x", json.object().put("name", name).finish()).status() == 201
+  _ = @record("/restrictions", deal("x"))
+  reply = @release(@submit(body), ["uk"])
+  reply.status() != 200 and reply.text_at("error") == "held"
+}
+
+test "a deal holds a note that writes part of the name as a sign, or spells a sign out" {
+  (name, body) = each(
+    ("O2", "Buy O₂."),
+    ("H₂O Asset", "Buy H2O Asset."),
+    ("E2 Energy", "Buy E² Energy."),
+    ("Fund III", "Buy Fund Ⅲ."),
+    ("Smith & Nephew", "Buy Smith+Nephew."),
+    ("Smith+Nephew", "Buy Smith and Nephew."),
+  )
+
+  with_bank(bank => { expect bank.deal_holds(name, body) })
+}
+
+test "a deal on O₂ doesn't hold every note that has a lone o" {
+  with_bank(bank => { expect not bank.deal_holds("O₂", "Gold is up y-o-y.") })
 }
