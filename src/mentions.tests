@@ -78,6 +78,39 @@ test "every character is the same in either case, and however its accents are ty
   }
 }
 
+// Returns each character that Unicode also spells with other letters or digits, and that spelling.
+fn respellings() -> List<(Text, Text)> {
+  var found = List<(Text, Text)>()
+  for code in 0..=0x10_ffff {
+    c = Char.of(u32(code)) else continue
+    plain = unicode.nfkc("{c}")
+    if plain != "{c}" and plain.chars.any(part => is_letter_or_digit(part)) {
+      found.push(("{c}", plain))
+    }
+  }
+
+  found
+}
+
+fn is_letter_or_digit(c: Char) -> Bool {
+  unicode.category(c) is :uppercase_letter | :lowercase_letter | :other_letter | :decimal_number
+}
+
+test "a sign and what it stands for find each other, and both are still found as typed" {
+  var pairs = respellings()
+  for c in "&＆﹠+＋﹢".chars { pairs.push(("{c}", "and")) }
+  for (sign, plain) in pairs {
+    (signed, spelled_out) = ("Acme{sign}Mining", "Acme {plain} Mining")
+    expect mentions(signed, spelled_out) and mentions(spelled_out, signed)
+    expect mentions(signed, signed)
+  }
+}
+
+test "a footnote or a mark inside a name doesn't hide it" {
+  name = each("Acme", "H₂O", "Fund Ⅲ", "M&G", "Canal+", "E²")
+  for mark in "¹²³⁴⁺ᵃᵇ①⑴ⓐⓇ®©™℠㈱*†+".chars { expect mentions("{name}{mark} Group", "{name} Group") }
+}
+
 // The rest of this file makes names and texts from a few words, types each in any style, and knows
 // from the plain words whether there's a mention. The words overlap, so many are near misses.
 type Word = sea | shell | seashell | shells | s | ampersand | three
