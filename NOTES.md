@@ -32,8 +32,9 @@ SPEC.md leaves these open. Each has the answer that the program gives today.
   punctuation, and "&" is "and". "Rolls Royce" is "Rolls-Royce", but "seashell" isn't "Shell".
 - Short forms, misspellings and look-alike letters from other alphabets aren't found unless they're
   aliases. "Acme plc" needs the alias "Acme".
-- Raised and lowered digits, and signs such as "™" and "Ⅲ", count as punctuation. So a note's "O₂"
-  isn't the name "O2".
+- "O₂" is "O2", and "Ⅲ" is "III". Signs such as "+", "²" and "™" are read both as punctuation and as
+  what they stand for. So "Smith+Nephew" is "Smith & Nephew", and the name "E²" is found in "P/E" too.
+  Each reading treats all of the signs alike, so "E²™ Energy" isn't "E2 Energy".
 - A name that's also an ordinary word is found wherever that word is. Nobody can override a hold:
   the note or the register has to change.
 - Clearance uses the links, names and rules of the day of release, and not of submission.

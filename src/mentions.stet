@@ -3,16 +3,29 @@
 //
 // A text mentions a name if some run of its words, joined together, spells that name. So
 // "Rolls-Royce", "ROLLS ROYCE" and "RollsRoyce" are all one name, and "Shell" isn't in "seashell".
+//
+// A sign may be part of a name, as in "E² Energy", or only a footnote, as in "Acme² Mining". So
+// texts and names are each read twice: without their signs, and with those spelled out.
 import text_search
 import unicode
 
-// Returns the spelling that a name is looked up by. It's empty if the name has no words.
-pub fn name_key(name: Str) -> Text { words(name).join("") }
+pub fn has_words(name: Str) -> Bool { not words(name, :skipped).is_empty() }
+
+// Returns the spellings that a name is looked up by.
+pub fn name_keys(name: Str) -> List<Text> { readings(name).map(reading => reading.join("")) }
 
 // Returns each run of the text's words that begins some name's key, which includes every key that
 // the text mentions. Runs may overlap, so "Acme Mining" mentions both itself and "Acme".
 pub fn candidate_keys(text: Str, begins_a_key: fn(Str) -> Bool) -> Set<Text> {
-  runs_in(words(text), begins_a_key)
+  var keys = Set<Text>()
+  for reading in readings(text) { keys.add_all(runs_in(reading, begins_a_key)) }
+  keys
+}
+
+fn readings(text: Str) -> List<List<Text>> {
+  var both: List<List<Text>> = [words(text, :skipped), words(text, :spelled_out)]
+  both.dedup()
+  both
 }
 
 // The words from `first` up to `end`, with nothing between them.
@@ -108,10 +121,13 @@ fn runs_in(all_words: [Text], begins_a_key: fn(Str) -> Bool) -> Set<Text> {
   candidates
 }
 
-type CharKind = letter | digit | whole_word | ampersand | accent | gap
+type CharKind = letter | digit | whole_word | ampersand | plus | sign | accent | gap
+type Signs = skipped | spelled_out
 
 fn kind_of(c: Char) -> CharKind {
   if c is '&' | '＆' | '﹠' { return :ampersand }
+  if c is '+' | '＋' | '﹢' { return :plus }
+  if c is '₀'..='₉' { return :whole_word }  // Unlike a raised digit, it isn't a footnote.
 
   // Greek's subscript iota is a mark, but in capitals it's written as a letter.
   if c == '\u{345}' { return :letter }
@@ -120,6 +136,8 @@ fn kind_of(c: Char) -> CharKind {
     :uppercase_letter | :lowercase_letter | :titlecase_letter => :letter
     :other_letter => if may_lack_spaces(unicode.script(c)) { :whole_word } else { :letter }
     :decimal_number => :digit
+    :letter_number => :whole_word
+    :modifier_letter | :other_number | :other_symbol | :currency_symbol => :sign
     :nonspacing_mark | :spacing_mark | :enclosing_mark => :accent
     else => :gap
   }
@@ -131,13 +149,19 @@ fn may_lack_spaces(script: unicode.Script) -> Bool {
 }
 
 // Splitting has to come before normalizing, which would turn "Acme™" into the one word "AcmeTM".
-fn words(text: Str) -> List<Text> {
+fn words(text: Str, signs: Signs) -> List<Text> {
   var found = List<Text>(), word = "", previous = CharKind.gap
   for c in text.chars {
     kind = kind_of(c)
     if kind is :accent { continue }
-    if kind != previous or kind is :whole_word | :ampersand { end_word(edit found, edit word) }
-    if kind is :ampersand { word.add("and") } else if kind is not :gap { word.push_char(c) }
+    if kind != previous or kind is not :letter | :digit { end_word(edit found, edit word) }
+    match kind {
+      :gap => {}
+      :plus | :sign if signs is :skipped => {}
+      :ampersand | :plus => word.add("and")
+      else => word.push_char(c)
+    }
+
     previous = kind
   }
 
@@ -162,7 +186,7 @@ fn fold(word: Str) -> Text {
 fn without_marks(word: Str) -> Text {
   var plain = ""
   for c in word.chars {
-    if kind_of(c) is not :accent | :gap { plain.push_char(c) }
+    if kind_of(c) is not :accent | :sign | :gap { plain.push_char(c) }
   }
 
   plain

@@ -1,6 +1,5 @@
 fn mentions(text: Str, name: Str) -> Bool {
-  key = name_key(name)
-  candidate_keys(text, run => key.starts_with(run)).has(key)
+  name_keys(name).any(key => candidate_keys(text, run => key.starts_with(run)).has(key))
 }
 
 test "case, spacing and punctuation don't hide a name" {
@@ -56,16 +55,17 @@ expect not mentions("Rolls in at Royce", "Rolls-Royce")
 expect not mentions("Acme", "Acme Mining")
 expect not mentions("", "Acme")
 
-expect name_key(" -- ") == ""
+expect not has_words(" -- ")
+expect not has_words("+™")
 
 test "names that overlap are all found" {
-  keys = ["Acme", "Acme Mining", "Mining Partners"].map(name => name_key(name))
+  keys = ["Acme", "Acme Mining", "Mining Partners"].flat_map(name => name_keys(name))
   found = candidate_keys("Acme Mining Partners", run => keys.any(key => key.starts_with(run)))
   expect keys.all(key => found.has(key))
 }
 
 test "any name is found wherever it's written" (before: Text, name: Text, after: Text) {
-  if not name_key(name).is_empty() { expect mentions("{before} {name} {after}", name) }
+  if has_words(name) { expect mentions("{before} {name} {after}", name) }
 }
 
 test "every character is the same in either case, and however its accents are typed" {
@@ -73,7 +73,7 @@ test "every character is the same in either case, and however its accents are ty
     c = Char.of(u32(code)) else continue
     text = "{c}"
     for other in [unicode.upper(text), unicode.lower(text), unicode.nfd(text)] {
-      if other != text { expect name_key(other) == name_key(text) }
+      if other != text { expect name_keys(other) == name_keys(text) }
     }
   }
 }

@@ -13,7 +13,7 @@ import ./periods { Period }
 import ./policy { DisclosureRule, Restriction }
 import ./terms { Code, Label }
 
-pub type Name = Label where not mentions.name_key(it).is_empty(), "must have a letter or a digit"
+pub type Name = Label where mentions.has_words(it), "must have a letter or a digit"
 pub type Aliases = List<Name> where it.size <= 200
 
 // Several companies may share a name, and a text that has it mentions them all.
@@ -23,8 +23,9 @@ pub data CompanyIndexes { name_key: store.Index<Text> }
 
 pub CompanyIndexes is store.Indexes<Text, Company> {
   fn add_keys(edit self, _code: Text, company: Company) {
-    @name_key.add(mentions.name_key(company.name))
-    for alias in company.aliases { @name_key.add(mentions.name_key(alias)) }
+    for name in [company.name] + company.aliases {
+      for key in mentions.name_keys(name) { @name_key.add(key) }
+    }
   }
 }
 
