@@ -133,3 +133,8 @@ test "a deal holds a note that writes part of the name as a sign, or spells a si
 test "a deal on O₂ doesn't hold every note that has a lone o" {
   with_bank(bank => { expect not bank.deal_holds("O₂", "Gold is up y-o-y.") })
 }
+
+test "a deal holds a note in Arabic or Hebrew that attaches a prefix to a Latin name" {
+  body = each("نوصي بشراء الذهب وAcme", "השקעה בAcme")
+  with_bank(bank => { expect bank.deal_holds("Acme", body) })
+}
