@@ -54,6 +54,7 @@ expect not mentions("Royce Rolls", "Rolls-Royce")
 expect not mentions("Rolls in at Royce", "Rolls-Royce")
 expect not mentions("Acme", "Acme Mining")
 expect not mentions("", "Acme")
+expect not mentions("مصرف", "مصر")
 
 expect not has_words(" -- ")
 expect not has_words("+™")
@@ -109,6 +110,15 @@ test "a sign and what it stands for find each other, and both are still found as
 test "a footnote or a mark inside a name doesn't hide it" {
   name = each("Acme", "H₂O", "Fund Ⅲ", "M&G", "Canal+", "E²")
   for mark in "¹²³⁴⁺ᵃᵇ①⑴ⓐⓇ®©™℠㈱*†+".chars { expect mentions("{name}{mark} Group", "{name} Group") }
+}
+
+test "a Latin name is found beside any letter that has no case" {
+  for code in 0..=0x10_ffff {
+    c = Char.of(u32(code)) else continue
+    if unicode.category(c) is :other_letter | :modifier_letter {
+      expect mentions("{c}Acme{c}", "Acme")
+    }
+  }
 }
 
 // The rest of this file makes names and texts from a few words, types each in any style, and knows
