@@ -30,6 +30,7 @@ SPEC.md leaves these open. Each has the answer that the program gives today.
 ## Other rules
 - A name is found in the title or the body as whole words, whatever its case, accents, spacing and
   punctuation, and "&" is "and". "Rolls Royce" is "Rolls-Royce", but "seashell" isn't "Shell".
+- A Latin name is found even if it touches a word in a script that has no capitals, such as Arabic.
 - Short forms, misspellings and look-alike letters from other alphabets aren't found unless they're
   aliases. "Acme plc" needs the alias "Acme".
 - "O₂" is "O2", and "Ⅲ" is "III". Signs such as "+", "²" and "™" are read both as punctuation and as

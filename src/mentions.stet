@@ -121,7 +121,8 @@ fn runs_in(all_words: [Text], begins_a_key: fn(Str) -> Bool) -> Set<Text> {
   candidates
 }
 
-type CharKind = letter | digit | whole_word | ampersand | plus | sign | accent | gap
+// A word ends where the kind changes, so "Acme" is found after an Arabic or Hebrew prefix.
+type CharKind = letter | caseless | digit | whole_word | ampersand | plus | sign | accent | gap
 type Signs = skipped | spelled_out
 
 fn kind_of(c: Char) -> CharKind {
@@ -134,7 +135,7 @@ fn kind_of(c: Char) -> CharKind {
   if unicode.is_default_ignorable(c) { return :gap }
   match unicode.category(c) {
     :uppercase_letter | :lowercase_letter | :titlecase_letter => :letter
-    :other_letter => if may_lack_spaces(unicode.script(c)) { :whole_word } else { :letter }
+    :other_letter => if may_lack_spaces(unicode.script(c)) { :whole_word } else { :caseless }
     :decimal_number => :digit
     :letter_number => :whole_word
     :modifier_letter | :other_number | :other_symbol | :currency_symbol => :sign
@@ -154,7 +155,10 @@ fn words(text: Str, signs: Signs) -> List<Text> {
   for c in text.chars {
     kind = kind_of(c)
     if kind is :accent { continue }
-    if kind != previous or kind is not :letter | :digit { end_word(edit found, edit word) }
+    if kind != previous or kind is not :letter | :caseless | :digit {
+      end_word(edit found, edit word)
+    }
+
     match kind {
       :gap => {}
       :plus | :sign if signs is :skipped => {}
