@@ -77,3 +77,15 @@ test "an edition has the disclosures of its release, and later rules and deals l
     expect bank.release(id, ["us"]).text_at("error") == "held"
   })
 }
+
+test "a disclosure that was pasted with invisible characters isn't shown a second time" {
+  with_bank(bank => {
+    for text in ["Not advice.", "\u{feff}Not advice.", "Not ad\u{ad}vice.", "Not advice.\u{200b}"] {
+      _ = bank.record("/disclosure-rules", disclosure(text))
+    }
+
+    id = bank.submit("Buy.")
+    expect bank.release(id, ["uk"]).status() == 200
+    expect bank.uk_client.get("/editions/{id}").json_at("disclosures") == `["Not advice."]`
+  })
+}
