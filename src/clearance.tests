@@ -48,6 +48,18 @@ test "any one letter, digit or sign makes a different disclosure, even in the lo
   expect attached(texts) == texts
 }
 
+test "no invisible character makes a different disclosure, wherever it is" {
+  text = "We advise Nestle\u{301}."
+  for code in 0..=0x10_ffff {
+    c = Char.of(u32(code)) else continue
+    if not unicode.is_default_ignorable(c) { continue }
+
+    var texts: List<Text> = [text, "{text} {c}"]
+    for (at, _) in unicode.char_indices(text) { texts.push("{text[..at]}{c}{text[at..]}") }
+    expect attached(texts) == [text]
+  }
+}
+
 table Word | lower: Str | upper: Str {
   no       | "not"      | "NOT"
   able     | "able"     | "Able"
