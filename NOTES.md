@@ -41,8 +41,9 @@ SPEC.md leaves these open. Each has the answer that the program gives today.
 - Clearance uses the links, names and rules of the day of release, and not of submission.
 - Links between the same two companies add up while they overlap, and a company's stakes may total
   over 100%, so that stale data never stops a takeover being recorded.
-- Disclosures that differ only in case and in the spacing around their words are one. Any other
-  difference counts, even an accent or a comma. They're listed in the order that their rules were added.
+- Disclosures that differ only in case, in the spacing around their words, or in invisible characters
+  such as a soft hyphen, are one. Any other difference counts, even an accent, a comma or a curly
+  apostrophe. They're listed in the order that their rules were added.
 - Analysts aren't shown mentions, disclosures or quiet periods either.
 - A note with no `regions` is meant for those that exist when it's submitted or revised.
 - A note is pending while any of its regions is. A release takes all the regions that it names, or none.

@@ -166,8 +166,15 @@ fn covers(regions: Regions?, region: Code) -> Bool {
   regions is not some(listed) or listed.has(region)
 }
 
-// Two disclosures are the same if they differ only in case and spacing.
-fn wording(text: Str) -> Text { unicode.name_key(unicode.words(text).join(" ")) }
+// Two disclosures are the same if they differ only in case, spacing and invisible characters.
+fn wording(text: Str) -> Text {
+  var visible = ""
+  for c in text.chars {
+    if not unicode.is_default_ignorable(c) { visible.push_char(c) }
+  }
+
+  unicode.name_key(unicode.words(visible).join(" "))
+}
 
 // The harm: while the bank advises on a deal, a note about the company or one that it owns outright
 // comes out somewhere. That can't happen, whatever the threshold and the other rules are.
