@@ -121,3 +121,14 @@ test "a disclosure rule that would miss its mark is refused" {
     }
   })
 }
+
+test "a company may have 200 long aliases in Cyrillic, escaped as many JSON writers do" {
+  alias = "\"" + `\u044f`.repeat(150) + "\""
+  company = json.object()
+    .put("name", "Acme")
+    .raw("aliases", "[{List.filled(200, alias).join(",")}]")
+    .finish()
+  with_bank(bank => {
+    expect bank.compliance.put("/companies/acme", company).status() == 201
+  })
+}
