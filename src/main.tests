@@ -1,11 +1,12 @@
 // Scenes about the whole server: who may call what, and what survives a failure.
+import json
 import tasks
 import server/access_test { Customer }
 import server/request_search
 import server/scenarios { TestClient, anonymous }
 import ./scenes {
-  Bank, added, deal, disclosure, draft, link, new_client, open_bank, quiet_period, signed_in,
-  with_bank, with_server,
+  Bank, added, deal, disclosure, draft, link, new_client, ongoing, open_bank, quiet_period,
+  signed_in, with_bank, with_server,
 }
 
 with scenarios
@@ -48,6 +49,46 @@ test "each route refuses every role but its own" {
         }
       }
     }
+  })
+}
+
+// The longest JSON for an ASCII text, with every character escaped.
+fn escaped(text: Str) -> Text {
+  "\"" + text.bytes.map(byte => `\u` + byte.hex(4)).join("") + "\""
+}
+
+fn escaped_list(texts: [Text]) -> Text { "[" + texts.map(text => escaped(text)).join(",") + "]" }
+
+test "the largest entry, note and release are accepted, however their JSON is escaped" {
+  set_time_limit(120s)
+  codes = List.filled_by(248, n => n.zero_pad(64))  // With the bank's two, that makes 250.
+  (regions, label) = (escaped_list(codes), escaped("a".repeat(300)))
+  aliases = escaped_list(List.filled_by(200, n => n.zero_pad(300)))
+  with_bank(bank => {
+    cora = bank.compliance
+    for code in codes {
+      expect cora.put("/regions/{code}", "\{\"name\":{label}}").status() == 201
+    }
+
+    company = json.object().raw("name", label).raw("aliases", aliases).finish()
+    expect cora.put("/companies/{codes[0]}", company).status() == 201
+
+    for (path, fields) in [
+      ("/restrictions", "\"kind\":\"quiet_period\",\"reason\":{label}"),
+      ("/disclosure-rules", "\"text\":{escaped("b".repeat(10_000))}"),
+    ] {
+      scope = "\"company\":{escaped(codes[0])},\"threshold\":50,\"regions\":{regions}"
+      _ = bank.record(path, "\{{fields},{scope},\"period\":{ongoing}}")
+    }
+
+    note = json.object()
+      .raw("title", escaped("c".repeat(300)))
+      .raw("body", escaped("d".repeat(200_000)))
+      .raw("regions", regions)
+      .finish()
+    id = bank.analyst.post("/notes", note).text_at("id")
+    release = json.object().put("version", 1).raw("regions", regions).finish()
+    expect bank.supervisor.post("/reviews/{id}/release", release).status() == 200
   })
 }
 
