@@ -19,13 +19,9 @@ const max_pending_notes = 1_000  // for each analyst
 pub fn add_routes(edit router: http.Router<Text>) {
   router.read("GET /notes", list)
   router.read("GET /notes/:id", show)
+  router.write("POST /notes", submit)
+  router.write("PUT /notes/:id", revise)
   router.write("DELETE /notes/:id", withdraw)
-
-  // There's room for the longest body, even if JSON escapes every byte of it.
-  router.with(http.Options { max_body: 1_300_000 }, group => {
-    group.write("POST /notes", submit)
-    group.write("PUT /notes/:id", revise)
-  })
 }
 
 // With no `regions`, it's meant for all that there are.

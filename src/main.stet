@@ -34,12 +34,16 @@ import ./state { admin_rank, database }
 fn add_routes(edit router: http.Router<Text>) {
   accounts.add_routes(edit router)
   regions.add_routes(edit router)
-  compliance.add_routes(edit router)
-  drafts.add_routes(edit router)
   reviews.add_routes(edit router)
-  releases.add_routes(edit router)
   editions.add_routes(edit router)
   router.health("/healthz", () => true)
+
+  // There's room for the longest note, even if JSON escapes every byte of it.
+  router.with(http.Options { max_body: 1_300_000 }, group => {
+    compliance.add_routes(edit group)
+    drafts.add_routes(edit group)
+    releases.add_routes(edit group)
+  })
 }
 
 fn sign_in(request: http.SignInRequest) -> auth.SignIn<Text> {
