@@ -83,6 +83,8 @@ a request that panics or runs out of time, which saves nothing.
 - Only compliance staff change the regions and the register. Only an administrator gives someone a
   role, and it never changes.
 - Only a note's author changes its text, and new text has a new version.
+- Nobody else changes a note at all, except to record the regions that now have an edition. So no hold
+  is ever marked on one.
 - Only a supervisor releases an edition, and only one that's pending. After that, neither the edition
   nor its note's text changes.
 - No edition is released while any restriction in the register holds it, and it has no disclosure that

@@ -5,8 +5,9 @@
 //    meaning.stet.
 // 2. A restriction reaches just the controlled companies: the claims in control.stet and
 //    gathering.stet.
-// 3. A hold stays secret: it's never saved, package.stet keeps the register from the routes of
-//    analysts and clients, and secrecy.stet proves that it changes none of their notes or editions.
+// 3. A hold stays secret: `State.rules` keeps it off notes, package.stet keeps the register from
+//    the routes of analysts and clients, and secrecy.stet proves that it changes no reply of
+//    theirs.
 // 4. Each disclosure appears once: the claims on `Findings.verdict` and in releases.stet, and
 //    `State.rules`.
 // 5. Clients read only what was released: the claims in editions.stet and releases.stet, and

@@ -109,6 +109,15 @@ pub State is saved_state.Stored {
     )
     proved require kept_released_by_supervisor
 
+    // So neither a restriction nor a refused release can mark a note as held.
+    is_unmarked = notes.all_changes(before.notes, (id, old_note, new_note) => {
+      (some(earlier), some(later)) = (old_note, new_note) else return true
+      earlier.author == tx.user_id or only_records_releases(editions, id, earlier, later)
+    })
+
+    kept_is_unmarked = tx.keeps_rule("only its author or a release changes a note", is_unmarked)
+    proved require kept_is_unmarked
+
     stays_as_released = editions.all_old_rows(before.editions, _ => false)
       and notes.all_changes(before.notes, (id, old_note, new_note) => {
         editions.count_under(id) == 0 or has_same_text(old_note, new_note)
@@ -201,6 +210,14 @@ fn State.has_cleared_new_editions(self, before: State, id: Str, note: Note, now:
 fn has_same_text(old_note: Note?, new_note: Note?) -> Bool {
   (some(a), some(b)) = (old_note, new_note) else return false
   a.author == b.author and a.version == b.version and a.title == b.title and a.body == b.body
+}
+
+fn only_records_releases(editions: Editions, id: Str, earlier: Note, later: Note) -> Bool {
+  later == Note { ..earlier, pending: later.pending, released: later.released }
+    and later.pending.all(region => earlier.pending.has(region))
+    and earlier.pending.all(region => later.pending.has(region) or editions.has((id, region)))
+    and earlier.released.all(region => later.released.has(region))
+    and later.released.all(region => earlier.released.has(region) or editions.has((id, region)))
 }
 
 fn is_by(note: Note?, author: Str) -> Bool { note is not some(found) or found.author == author }

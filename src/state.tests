@@ -114,6 +114,22 @@ test "only a supervisor releases an edition, and only one that's pending" {
   }) == rule
 }
 
+test "only its author or a release changes a note" {
+  before_marking = Note { ..anns_note, released: ["us"] }
+  marked = each(
+    Note { ..before_marking, pending: [] },
+    Note { ..before_marking, pending: ["uk", "held"] },
+    Note { ..before_marking, released: [] },
+    Note { ..before_marking, released: ["us", "uk"] },
+    Note { ..before_marking, submitted_at: Moment.epoch() + 1h },
+  )
+
+  var before = bank()
+  before.notes.put("n", before_marking)
+  expect refusal(before, each("cora", "sue", "al", "root"), state => state.notes.put("n", marked))
+    == "only its author or a release changes a note"
+}
+
 test "what has been released never changes" {
   rule = "what has been released never changes"
   var before = bank()
