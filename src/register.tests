@@ -31,6 +31,38 @@ test "a huge word, or a name that grows when it's folded, is just text" {
   expect register.codes_in(["a".repeat(100_000), name]) == ["long"]
 }
 
+// These take one to four bytes, and are so few that names often begin with each other.
+table Piece | text: Str {
+  latin     | "a"
+  last      | "z"
+  digit     | "2"
+  cyrillic  | "я"
+  han       | "日"
+  rare_han  | "𠮷"
+  sign      | "²"
+  space     | " "
+}
+
+type Pieces = List<Piece> where 1 <= it.size <= 3
+
+fn text_of(pieces: [Piece]) -> Text { pieces.map(piece => piece.text).join("") }
+
+test "the index finds the same companies as trying every name against every run of words" (
+  names: List<Pieces>,
+  parts: [Pieces; 4],
+) {
+  text = parts.map(part => text_of(part)).join("")
+  runs = mentions.candidate_keys(text, _ => true)
+  var register = Register {}, expected = Set<Text>()
+  for code, pieces in names {
+    name = Name.of(text_of(pieces)) else continue
+    register.companies.put("{code}", Company { name })
+    if mentions.name_keys(name).any(key => runs.has(key)) { expected.add("{code}") }
+  }
+
+  expect register.mentioned_in([text]) == expected
+}
+
 fn march(day: Int) -> Date { Date.of(2027, 3, day) else panic("not a day in March") }
 
 fn Register.holdings_above(self, companies: [Text], day: Date) -> Holdings {
