@@ -16,6 +16,17 @@ SPEC.md leaves these open. Each has the answer that the program gives today.
   is about an edition's list of disclosures. The service never relies on or edits the analyst's text.
 - **Is the administrator trusted with deals?** They have to be. No route shows them one, but they can
   add a compliance account, or reset the password of one.
+- **Who may shut out an administrator who has left?** Nobody. A restart can add another, who gets 403
+  for disabling the first or resetting their password. Administrators could be let disable each other,
+  but then one stolen account could lock out the rest.
+- **Should "Acme plc" be found in "Buy Acme" without an alias?** It isn't, so that note goes out during
+  a deal. Nor are "ATT" for "AT&T", inflected forms or look-alike letters. Guessing at those would hold
+  unrelated notes, as "Next plc" would every "next", and nobody can override a hold.
+- **Must a hold stay secret from an analyst who times requests?** It doesn't. Writes take turns, so an
+  analyst's can wait behind a release that's then refused, which may hint at a hold. A note that stays
+  pending for long hints at one too.
+- **How much may one analyst store?** 1,000 pending notes, or about 200 MB. On a server with too little
+  memory for that, new restrictions and releases then get 507. A quota in bytes could be lower.
 
 ## Rules that must always hold
 1. No edition is released while a restriction holds it, judged at the moment of release.
@@ -32,7 +43,7 @@ SPEC.md leaves these open. Each has the answer that the program gives today.
   punctuation, and "&" is "and". "Rolls Royce" is "Rolls-Royce", but "seashell" isn't "Shell".
 - A Latin name is found even if it touches a word in a script that has no capitals, such as Arabic.
 - Short forms, misspellings and look-alike letters from other alphabets aren't found unless they're
-  aliases. "Acme plc" needs the alias "Acme".
+  aliases. Nor is a name whose "&" is left out, or one with markup such as "&amp;" or "[1]" inside it.
 - "O₂" is "O2", and "Ⅲ" is "III". Signs such as "+", "²" and "™" are read both as punctuation and as
   what they stand for. So "Smith+Nephew" is "Smith & Nephew", and the name "E²" is found in "P/E" too.
   Each reading treats all of the signs alike, so "E²™ Energy" isn't "E2 Energy".
@@ -52,4 +63,5 @@ SPEC.md leaves these open. Each has the answer that the program gives today.
 - An account has one role for good. Accounts, regions and companies are never removed.
 - A body may have 200,000 bytes, a disclosure 10,000, and a title, a name or a reason 300. There may
   be 250 regions, 200 aliases for a company, and 1,000 pending notes for an analyst.
-- A release that would take over about a second of computing gets 422, and saves nothing.
+- A release that would take over about a second of computing gets 422, and saves nothing. One whose
+  disclosures total over 64 MiB across its regions gets 413, and has to name fewer at a time.

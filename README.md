@@ -11,7 +11,8 @@ supervisor release the editions that are clear. Analysts only ever see "pending"
 
 It listens on `HOST` and `PORT` (127.0.0.1:8080), and saves its data in the folder `DATA` (data/).
 The two `ADMIN_` settings add the first administrator. The data is also held in memory, and its
-files aren't encrypted. Put it behind TLS.
+files aren't encrypted. Put it behind a proxy for TLS, and set `STET_BEHIND_PROXY=https`, or every
+caller counts as one address.
 
 This takes a note from draft to client, in a shell with curl and Python:
 
@@ -77,14 +78,14 @@ NOTES.md has the decisions that SPEC.md left open.
 
 ## What's proved, checked and tested
 The proofs take the server library's word for the store and for who is signed in. They say nothing of
-a request that panics or runs out of time, which saves nothing.
+a request that panics or runs out of time or room, which saves nothing.
 
 **Proved of every route,** and also checked as each change is saved:
 - Only compliance staff change the regions and the register. Only an administrator gives someone a
   role, and it never changes.
 - Only a note's author changes its text, and new text has a new version.
-- Nobody else changes a note at all, except to record the regions that now have an edition. So no hold
-  is ever marked on one.
+- Nobody else changes anything in a note but its lists of regions, and a region only leaves `pending`
+  or joins `released` for them if it has an edition. So a hold can't change a note's status.
 - Only a supervisor releases an edition, and only one that's pending. After that, neither the edition
   nor its note's text changes.
 - No edition is released while any restriction in the register holds it, and it has no disclosure that
@@ -101,15 +102,19 @@ a request that panics or runs out of time, which saves nothing.
   that edition's disclosures, with the title and body of the version that was released.
 - Nothing in the register changes the reply or the refusal that `/notes` or `/editions` gives, or what
   they save. That covers the seven routes that are listed in src/secrecy.stet, and not their timing.
-- The search for names finds only runs of whole words. It finds every run that spells a name, provided
-  that the index of names answers rightly.
+- In a list of words, the search for names finds only runs of whole words. It finds every run that
+  spells a name, provided that the index of names answers rightly.
+
+**Checked as each change is saved,** and proved only of the release route: an edition lacks no required
+disclosure, and repeats none.
 
 **Checked by the compiler:** the modules that serve analysts and clients don't call the functions
 that open the register, and no route opts out of the proofs.
 
 **Only tested:**
-- The rest of finding companies: splitting a text into words, ignoring case and accents, and the index
-  of names. The tests draw spellings and near misses, and try every character.
+- The rest of finding companies: splitting a text into words, ignoring case and accents, reading
+  signs both ways, and the index of names. The tests draw spellings and near misses, and try every
+  character.
 - Which texts have the same wording, the order of disclosures, and which day it is in London.
 - That each handler passes on the real caller and inputs, which roles may read each route, and what's
   in each list, including a note's findings.

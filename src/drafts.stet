@@ -1,5 +1,5 @@
-// The routes by which analysts submit their notes. None of them looks at the register, so neither a
-// reply nor the time that it takes can give a restriction away.
+// The routes by which analysts submit their notes. None of them looks at the register, so no reply
+// can give a restriction away. A write can still wait behind a release, which does look at it.
 //
 // Each handler only passes its inputs to a function that secrecy.stet covers, so put any logic
 // there.
