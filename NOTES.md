@@ -3,30 +3,12 @@
 ## Open questions
 SPEC.md leaves these open. Each has the answer that the program gives today.
 
-- **Where is the ownership threshold supplied, and does exactly that share give control?** Each
-  restriction has its own, and reaching it is enough. For "more than half", supply 50.0001.
-- **Do stakes add up?** Yes. What the restricted company holds counts together with what the
-  companies it controls hold. Shares aren't multiplied along a chain, so 60% of 60% is control at 50.
-- **Does a restriction reach the restricted company's owners?** No, only what it controls.
-  Compliance restricts a parent separately.
-- **Does a new restriction take down what's already released?** No. Research that vanished would
-  tell clients of the deal. It holds only the editions that are still pending.
-- **May a supervisor know about a deal?** No. They see that an edition is held, and never why.
-- **Is a disclosure still attached if the analyst has typed it into the body?** Yes. "Exactly once"
-  is about an edition's list of disclosures. The service never relies on or edits the analyst's text.
-- **Is the administrator trusted with deals?** They have to be. No route shows them one, but they can
-  add a compliance account, or reset the password of one.
 - **Who may shut out an administrator who has left?** Nobody. A restart can add another, who gets 403
   for disabling the first or resetting their password. Administrators could be let disable each other,
   but then one stolen account could lock out the rest.
 - **Should "Acme plc" be found in "Buy Acme" without an alias?** It isn't, so that note goes out during
   a deal. Nor are "ATT" for "AT&T", inflected forms or look-alike letters. Guessing at those would hold
   unrelated notes, as "Next plc" would every "next", and nobody can override a hold.
-- **Must a hold stay secret from an analyst who times requests?** It doesn't. Writes take turns, so an
-  analyst's can wait behind a release that's then refused, which may hint at a hold. A note that stays
-  pending for long hints at one too.
-- **How much may one analyst store?** 1,000 pending notes, or about 200 MB. On a server with too little
-  memory for that, new restrictions and releases then get 507. A quota in bytes could be lower.
 
 ## Rules that must always hold
 1. No edition is released while a restriction holds it, judged at the moment of release.
@@ -39,6 +21,24 @@ SPEC.md leaves these open. Each has the answer that the program gives today.
 6. Only compliance staff change companies, ownership, restrictions and disclosure rules.
 
 ## Other rules
+The owner has decided these:
+- Each restriction has its own ownership threshold, and reaching it is enough for control. For "more
+  than half", supply 50.0001.
+- Stakes add up: what the restricted company holds counts together with what the companies it controls
+  hold. Shares aren't multiplied along a chain, so 60% of 60% is control at 50.
+- A restriction doesn't reach the restricted company's owners. Compliance restricts a parent separately.
+- A new restriction holds only the editions that are still pending. Research that vanished would tell
+  clients of the deal.
+- A supervisor sees that an edition is held, and never why.
+- A disclosure is attached even if the analyst has typed it into the body. "Exactly once" is about an
+  edition's list of disclosures, and the service never relies on or edits the analyst's text.
+- An administrator is trusted with deals. No route shows them one, but they can add a compliance
+  account, or reset the password of one.
+- A hold needn't stay secret from an analyst who times requests. Writes take turns, so theirs can wait
+  behind a release that's then refused. A note that stays pending for long hints at a hold too.
+- An analyst may have 1,000 pending notes, or about 200 MB, with no quota in bytes.
+
+These fill in the details:
 - A name is found in the title or the body as whole words, whatever its case, accents, spacing and
   punctuation, and "&" is "and". "Rolls Royce" is "Rolls-Royce", but "seashell" isn't "Shell".
 - A Latin name is found even if it touches a word in a script that has no capitals, such as Arabic.
@@ -62,6 +62,6 @@ SPEC.md leaves these open. Each has the answer that the program gives today.
 - Deleting a note withdraws its pending regions, and removes the note only if none was released.
 - An account has one role for good. Accounts, regions and companies are never removed.
 - A body may have 200,000 bytes, a disclosure 10,000, and a title, a name or a reason 300. There may
-  be 250 regions, 200 aliases for a company, and 1,000 pending notes for an analyst.
+  be 250 regions, and 200 aliases for a company.
 - A release that would take over about a second of computing gets 422, and saves nothing. One whose
   disclosures total over 64 MiB across its regions gets 413, and has to name fewer at a time.

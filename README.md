@@ -42,6 +42,22 @@ api $sue POST /reviews/$note/release '{"version":1,"regions":["uk"]}'
 api $ursula GET /editions/$note                                         # with its disclosure
 ```
 
+### Memory
+Set the service's memory limit with `STET_MEMORY`, as in `STET_MEMORY=2G tmp/main`. Without it, the
+limit is the container's, or the whole machine's. Keep the data under half of the limit: the log warns
+when it passes that. Each analyst may have about 200 MB of pending notes, and released notes stay for
+good.
+
+The service is full at three quarters of the limit:
+- A write that adds data gets 507, and saves nothing. That includes a note, a release, and **a new
+  restriction** or any other entry in the register.
+- A request that needs much memory may get 503, such as sending or reviewing a long note, adding an
+  account or resetting a password.
+- Small reads still work, and there's a reserve for logging in, deleting and disabling an account.
+  `GET /healthz` still gives 200, so watch the log.
+
+To make room, restart with a higher limit, or have analysts delete pending notes.
+
 ## Routes
 Bodies are JSON, and `?` marks a field that may be left out. `POST /login` takes a `name` and a
 `password`, and returns a bearer `token`.
