@@ -138,3 +138,20 @@ test "a deal holds a note in Arabic or Hebrew that attaches a prefix to a Latin 
   body = each("نوصي بشراء الذهب وAcme", "השקעה בAcme")
   with_bank(bank => { expect bank.deal_holds("Acme", body) })
 }
+
+test "a note that leaves out the plc gets the company's hold, and then its disclosure once" {
+  body = each("Buy Tesco.", "Tesco PLC: buy Tesco.")
+  with_bank(bank => {
+    expect bank.compliance.put("/companies/tesco", `{"name":"Tesco PLC"}`).status() == 201
+    restriction = bank.record("/restrictions", deal("tesco"))
+    _ = bank.record("/disclosure-rules", disclosure("We make a market.", "tesco"))
+    id = bank.submit(body)
+    refusal = bank.release(id, ["uk"])
+    expect refusal.status() == 409 and refusal.text_at("error") == "held"
+    expect bank.analyst.get("/notes/{id}").text_at("status") == "pending"
+
+    expect bank.compliance.delete(restriction).status() == 204
+    expect bank.release(id, ["uk"]).status() == 200
+    expect bank.uk_client.get("/editions/{id}").json_at("disclosures") == `["We make a market."]`
+  })
+}
