@@ -63,6 +63,53 @@ test "the index finds the same companies as trying every name against every run 
   expect register.mentioned_in([text]) == expected
 }
 
+const legal_endings = [
+  "plc", "Ltd", "Limited", "Inc", "Corp", "Corporation", "Co", "&", "LLC", "LLP", "AG", "SA", "SE",
+  "NV", "SpA", "GmbH", "Group", "Holding", "Holdings",
+]
+
+// Most of these are nearly endings.
+const other_words = ["Tesco", "USA", "Groups", "and", "Co-op", "(plc)", "Co.,Ltd.", "3", "日本"]
+const spaces = [" ", "  ", ", ", "\t", "\u{a0}", "\u{3000}"]
+
+type Style = listed | upper | lower | stop | stops
+data Ending { which: u8, style: Style, space: u8 }
+type Endings = List<Ending> where it.size <= 4
+
+fn pick(choices: [Str], number: u8) -> Text { choices[number % choices.size] }
+
+// Returns the ending as it's typed, with the space that follows it.
+fn Ending.text(self) -> Text {
+  listed = pick(legal_endings, @which)
+  styled = match @style {
+    :listed => listed
+    :upper => listed.upper_ascii()
+    :lower => listed.lower_ascii()
+    :stop => "{listed}."
+    :stops => listed.char_list().map(c => "{c}.").join("")
+  }
+
+  styled + pick(spaces, @space)
+}
+
+test "a company is found with any of its endings left off, but with no other word left off" (
+  inside: Endings,
+  word: u8,
+  space: u8,
+  endings: Endings,
+) {
+  var parts = inside.map(ending => ending.text())
+  parts.push(pick(other_words, word) + pick(spaces, space))
+  needed = parts.size
+  parts += endings.map(ending => ending.text())
+
+  register = register_of([("x", Company { name: parts.join("") })])
+  for written in 0..=parts.size {
+    expect register.mentioned_in(["Buy {parts[..written].join("")}now."]).has("x")
+      == (written >= needed)
+  }
+}
+
 fn march(day: Int) -> Date { Date.of(2027, 3, day) else panic("not a day in March") }
 
 fn Register.holdings_above(self, companies: [Text], day: Date) -> Holdings {
