@@ -6,9 +6,6 @@ SPEC.md leaves these open. Each has the answer that the program gives today.
 - **Who may shut out an administrator who has left?** Nobody. A restart can add another, who gets 403
   for disabling the first or resetting their password. Administrators could be let disable each other,
   but then one stolen account could lock out the rest.
-- **Should "Acme plc" be found in "Buy Acme" without an alias?** It isn't, so that note goes out during
-  a deal. Nor are "ATT" for "AT&T", inflected forms or look-alike letters. Guessing at those would hold
-  unrelated notes, as "Next plc" would every "next", and nobody can override a hold.
 
 ## Rules that must always hold
 1. No edition is released while a restriction holds it, judged at the moment of release.
@@ -19,6 +16,8 @@ SPEC.md leaves these open. Each has the answer that the program gives today.
 5. Clients read only what a supervisor released for their region, in the words that the supervisor
    reviewed. It never changes afterward.
 6. Only compliance staff change companies, ownership, restrictions and disclosure rules.
+7. A company's short name brings the same holds and disclosures as its full name, and never stops
+   that or an alias being found.
 
 ## Other rules
 The owner has decided these:
@@ -42,8 +41,6 @@ These fill in the details:
 - A name is found in the title or the body as whole words, whatever its case, accents, spacing and
   punctuation, and "&" is "and". "Rolls Royce" is "Rolls-Royce", but "seashell" isn't "Shell".
 - A Latin name is found even if it touches a word in a script that has no capitals, such as Arabic.
-- Short forms, misspellings and look-alike letters from other alphabets aren't found unless they're
-  aliases. Nor is a name whose "&" is left out, or one with markup such as "&amp;" or "[1]" inside it.
 - "O₂" is "O2", and "Ⅲ" is "III". Signs such as "+", "²" and "™" are read both as punctuation and as
   what they stand for. So "Smith+Nephew" is "Smith & Nephew", and the name "E²" is found in "P/E" too.
   Each reading treats all of the signs alike, so "E²™ Energy" isn't "E2 Energy".

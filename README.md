@@ -29,7 +29,7 @@ ursula=$(person ursula '{"client":"uk"}')
 
 period='"period":{"from":"2027-01-01"}'
 api $cora PUT /companies/acme '{"name":"Acme"}'
-api $cora PUT /companies/bolt '{"name":"Bolt Mining plc","aliases":["Bolt Mining","BLT.L"]}'
+api $cora PUT /companies/bolt '{"name":"Bolt Mining plc","aliases":["BLT.L"]}'
 api $cora POST /links '{"owner":"acme","company":"bolt","percent":60,'$period'}'
 api $cora POST /disclosure-rules '{"text":"We make a market in Bolt.","company":"bolt",'$period'}'
 deal=$(api $cora POST /restrictions '{"kind":"confidential_deal","company":"acme","threshold":50,'$period'}' | field id)
@@ -92,6 +92,22 @@ Bodies are JSON, and `?` marks a field that may be left out. `POST /login` takes
 
 NOTES.md has the decisions that SPEC.md left open.
 
+## Short names
+A company is found by its name, its aliases and its short name. To get that, its `name` is split at
+its spaces. While the last part is an ending it's dropped, unless that would leave no letter or digit.
+So "HSBC Holdings plc" is found in "Buy HSBC". The endings, ignoring case, full stops and commas, are:
+
+> plc, Ltd, Limited, Inc, Corp, Corporation, Co, &, LLC, LLP, AG, SA, SE, NV, SpA, GmbH, Group,
+> Holding, Holdings
+
+The rule guesses nothing else, and aliases are never shortened. So these still need an alias:
+- A name without an ending that isn't listed, or isn't a part by itself: "Nokia" for "Nokia Oyj", or
+  "Acme" for "Acme Co.,Ltd.", "Acme S. A." or "Acme (Holdings) Ltd".
+- Anything shorter than the short name: "Lloyds" for "Lloyds Banking Group plc", "Sage" for "The Sage
+  Group plc", or "Merck" for "Merck and Co", whose short name is "Merck and".
+- Tickers, inflections, misspellings and look-alike letters from other alphabets.
+- A name whose "&" is left out, as in "ATT", or that has markup such as `&amp;` or "[1]" inside it.
+
 ## What's proved, checked and tested
 The proofs take the server library's word for the store and for who is signed in. They say nothing of
 a request that panics or runs out of time or room, which saves nothing.
@@ -129,8 +145,8 @@ that open the register, and no route opts out of the proofs.
 
 **Only tested:**
 - The rest of finding companies: splitting a text into words, ignoring case and accents, reading
-  signs both ways, and the index of names. The tests draw spellings and near misses, and try every
-  character.
+  signs both ways, short names, and the index of names. The tests draw spellings, endings and near
+  misses, and try every character.
 - Which texts have the same wording, the order of disclosures, and which day it is in London.
 - That each handler passes on the real caller and inputs, which roles may read each route, and what's
   in each list, including a note's findings.

@@ -13,6 +13,8 @@
 // 5. Clients read only what was released: the claims in editions.stet and releases.stet, and
 //    `State.rules`.
 // 6. Only compliance staff change the register: access.stet, and `State.rules`.
+// 7. A short name counts as the full name does: one index in register.stet has all of a company's
+//    names, and clearance only sees its code.
 
 import cores
 import settings

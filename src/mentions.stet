@@ -11,6 +11,11 @@ import unicode
 
 pub fn has_words(name: Str) -> Bool { not words(name, :skipped).is_empty() }
 
+// Unlike `has_words`, this is false for a lone "&".
+pub fn has_letter_or_digit(text: Str) -> Bool {
+  text.chars.any(c => kind_of(c) is :letter | :caseless | :digit | :whole_word)
+}
+
 // Returns the spellings that a name is looked up by.
 pub fn name_keys(name: Str) -> List<Text> { readings(name).map(reading => reading.join("")) }
 

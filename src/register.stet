@@ -11,6 +11,7 @@ import ./control { Holdings, Percent, Stake }
 import ./mentions
 import ./periods { Period }
 import ./policy { DisclosureRule, Restriction }
+import ./short_names
 import ./terms { Code, Label }
 
 pub type Name = Label where mentions.has_words(it), "must have a letter or a digit"
@@ -19,11 +20,19 @@ pub type Aliases = List<Name> where it.size <= 200
 // Several companies may share a name, and a text that has it mentions them all.
 pub data Company is Json { name: Name, aliases: Aliases = [] }
 
+// Returns every name that the company is found by.
+fn Company.names(self) -> List<Text> {
+  var names: List<Text> = [@name]
+  names.extend(@aliases)
+  if short_names.of(@name) is some(short) { names.push(short) }
+  names
+}
+
 pub data CompanyIndexes { name_key: store.Index<Text> }
 
 pub CompanyIndexes is store.Indexes<Text, Company> {
   fn add_keys(edit self, _code: Text, company: Company) {
-    for name in [company.name] + company.aliases {
+    for name in company.names() {
       for key in mentions.name_keys(name) { @name_key.add(key) }
     }
   }

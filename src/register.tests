@@ -25,6 +25,20 @@ test "a company is found by its name or any alias" {
   expect register.codes_in(["Apex is up"]) == ["acme"]
 }
 
+test "a short name is found as an alias is, and an alias isn't shortened" {
+  register = register_of([
+    ("tesla", Company { name: "Tesla, Inc." }),
+    ("bolt", Company { name: "Bolt Mining", aliases: ["Old Bolt Ltd"] }),
+  ])
+
+  for text in ["Sell Tesla", "TESLA’s margins", "TeslaInc"] {
+    expect register.codes_in([text]) == ["tesla"]
+  }
+
+  expect register.codes_in(["Old Bolt Ltd."]) == ["bolt"]
+  expect register.codes_in(["Old Bolt", "Teslas"]) == []
+}
+
 test "a huge word, or a name that grows when it's folded, is just text" {
   name: Name = "ﷺ".repeat(100)
   register = register_of([("long", Company { name })])
