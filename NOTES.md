@@ -41,6 +41,8 @@ These fill in the details:
 - A name is found in the title or the body as whole words, whatever its case, accents, spacing and
   punctuation, and "&" is "and". "Rolls Royce" is "Rolls-Royce", but "seashell" isn't "Shell".
 - A Latin name is found even if it touches a word in a script that has no capitals, such as Arabic.
+- Any run of white space splits a name into parts, including a tab or a no-break space. A short name has
+  one space between its parts, and keeps their punctuation, so "Tesla, Inc." shows "Tesla,".
 - "O₂" is "O2", and "Ⅲ" is "III". Signs such as "+", "²" and "™" are read both as punctuation and as
   what they stand for. So "Smith+Nephew" is "Smith & Nephew", and the name "E²" is found in "P/E" too.
   Each reading treats all of the signs alike, so "E²™ Energy" isn't "E2 Energy".

@@ -70,7 +70,7 @@ Bodies are JSON, and `?` marks a field that may be left out. `POST /login` takes
 | | `POST /users/:id/disable`, `POST /users/:id/enable` | |
 | | `PUT /users/:id/password` | `password` |
 | Compliance | `PUT /regions/:code` | `name` |
-| | `GET /companies`; `GET`, `PUT /companies/:code` | `name`, `aliases?` |
+| | `GET /companies`; `GET`, `PUT /companies/:code` | `name`, `aliases?`, `shorten?` |
 | | `GET`, `POST /links` | `owner`, `company`, `percent`, `period` |
 | | `GET`, `POST /restrictions` | `kind`: `"confidential_deal"` or `"quiet_period"`, `company`, `threshold`, `period`, `regions?` (quiet periods only), `reason?` |
 | | `GET`, `POST /disclosure-rules` | `text`, `period`, `company?`, `threshold?`, `regions?` |
@@ -99,6 +99,10 @@ So "HSBC Holdings plc" is found in "Buy HSBC". The endings, ignoring case, full 
 
 > plc, Ltd, Limited, Inc, Corp, Corporation, Co, &, LLC, LLP, AG, SA, SE, NV, SpA, GmbH, Group,
 > Holding, Holdings
+
+"Next plc" is then found in every "next". Save such a company with `"shorten": false`, and it has no
+short name. Each `PUT` that leaves `shorten` out sets it to `true`. Every reply that shows a company has
+`shorten`, and also `short_name` if anything was dropped, so look there for what's searched for.
 
 The rule guesses nothing else, and aliases are never shortened. So these still need an alias:
 - A name without an ending that isn't listed, or isn't a part by itself: "Nokia" for "Nokia Oyj", or

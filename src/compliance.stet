@@ -34,25 +34,29 @@ pub fn add_routes(edit router: http.Router<Text>) {
   router.write("DELETE /disclosure-rules/:id", remove_rule)
 }
 
-data CompanyReply is Json { code: Text, company: Flat<Company> }
+data CompanyReply is Json { code: Text, company: Flat<Company>, short_name: Text? }
+
+fn CompanyReply.new(code: Str, company: Company) -> CompanyReply {
+  CompanyReply { code, company: Flat(company), short_name: company.short_name() }
+}
 
 fn list_companies(_: Compliance, request: Request, wanted: Wanted) -> Page<CompanyReply> {
   database.read(request, state => {
-    Page(state.register().companies.all().page(wanted.cursor, wanted.limit, (code, company) => {
-      CompanyReply { code, company: Flat(company) }
-    }))
+    Page(state.register().companies
+      .all()
+      .page(wanted.cursor, wanted.limit, (code, company) => { CompanyReply(code, company) }))
   })
 }
 
 fn show_company(_: Compliance, code: Code) -> CompanyReply {
-  CompanyReply { code, company: Flat(error.found(database.state().register().companies.get(code))) }
+  CompanyReply(code, error.found(database.state().register().companies.get(code)))
 }
 
 fn save_company(officer: Compliance, request: Request, code: Code, company: Company) -> Response {
   officer.write(request, (state, _) => {
     status: u16 = if state.register().companies.has(code) { 200 } else { 201 }
     state.register().companies.put(code, company)
-    http.json_of(status, CompanyReply { code, company: Flat(company) })
+    http.json_of(status, CompanyReply(code, company))
   })
 }
 

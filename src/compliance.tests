@@ -10,9 +10,42 @@ test "compliance staff keep companies and their aliases" {
     expect cora.put("/companies/acme", `{"name":"Acme"}`).status() == 201
     expect cora.put("/companies/acme", `{"name":"Acme plc","aliases":["Acme"]}`).status() == 200
 
-    saved = `{"code":"acme","name":"Acme plc","aliases":["Acme"]}`
+    saved =
+      `{"code":"acme","name":"Acme plc","aliases":["Acme"],"shorten":true,"short_name":"Acme"}`
     expect cora.get("/companies/acme").body == saved
     expect cora.get("/companies").json_at("items") == "[{saved}]"
+  })
+}
+
+test "every reply that shows a company says whether it's shortened, and to what" {
+  (company, ending) = each(
+    (`{"name":"Tesco PLC"}`, `"shorten":true,"short_name":"Tesco"}`),
+    (`{"name":"Tesco PLC","shorten":false}`, `"shorten":false}`),
+    (`{"name":"Visa","aliases":["Visa Inc."]}`, `"shorten":true}`),
+  )
+
+  with_bank(bank => {
+    cora = bank.compliance
+    saved = cora.put("/companies/x", company).body
+    expect saved.ends_with(ending)
+    expect cora.get("/companies/x").body == saved
+    expect cora.get("/companies").json_at("items") == "[{saved}]"
+  })
+}
+
+test "a company has no short name for as long as shorten is false" {
+  with_bank(bank => {
+    cora = bank.compliance
+    expect cora.put("/companies/next", `{"name":"Next plc","shorten":false}`).status() == 201
+    _ = bank.record("/restrictions", deal("next"))
+    (on_rates, on_next) = (bank.submit("Rates rise next year."), bank.submit("Buy Next plc."))
+    if each(false, true) { scenarios.start([]) }
+    expect bank.held_regions(on_rates) == []
+    expect bank.held_regions(on_next) == ["uk", "us"]
+
+    expect cora.put("/companies/next", `{"name":"Next plc"}`).status() == 200
+    expect bank.held_regions(on_rates) == ["uk", "us"]
+    expect bank.held_regions(on_next) == ["uk", "us"]
   })
 }
 

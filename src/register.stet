@@ -18,13 +18,17 @@ pub type Name = Label where mentions.has_words(it), "must have a letter or a dig
 pub type Aliases = List<Name> where it.size <= 200
 
 // Several companies may share a name, and a text that has it mentions them all.
-pub data Company is Json { name: Name, aliases: Aliases = [] }
+pub data Company is Json { name: Name, aliases: Aliases = [], shorten: Bool = true }
+
+pub fn Company.short_name(self) -> Text? {
+  if @shorten { short_names.of(@name) } else { none }
+}
 
 // Returns every name that the company is found by.
 fn Company.names(self) -> List<Text> {
   var names: List<Text> = [@name]
   names.extend(@aliases)
-  if short_names.of(@name) is some(short) { names.push(short) }
+  if @short_name() is some(short) { names.push(short) }
   names
 }
 
