@@ -1,4 +1,4 @@
-import server/scenarios { anonymous, kill, start }
+import server/scenarios { TestClient, anonymous, as_user, kill, start }
 import ./scenes { added, signed_in, new_user, try_login, with_server }
 
 with scenarios
@@ -63,5 +63,52 @@ test "people choose their own password, and an administrator resets one that's f
     expect admin.put("/users/{id}/password", `{"password":"a fresh start"}`).status() == 204
     expect try_login("ann", "her own words").status() == 401
     expect try_login("ann", "a fresh start").status() == 200
+  })
+}
+
+data Person { id: Text, client: TestClient }
+
+fn person(name: Str) -> Person {
+  login = try_login(name, "{name} password")
+  Person { id: login.text_at("id"), client: as_user(name).with_login(login) }
+}
+
+fn restart_with(name: Str) {
+  start(["ADMIN_NAME={name}", "ADMIN_PASSWORD={name} password"])
+}
+
+fn new_admin(name: Str) -> Person {
+  restart_with(name)
+  person(name)
+}
+
+type Action = disable | enable | reset
+
+// Returns the reply's status.
+fn Person.tries(self, action: Action, id: Str, password: Str = "a fresh start") -> Int {
+  reply = match action {
+    :disable | :enable => @client.post("/users/{id}/{action}", "")
+    :reset => @client.put("/users/{id}/password", json.object().put("password", password).finish())
+  }
+
+  reply.status()
+}
+
+test "an administrator who has left is shut out by one that a restart adds" {
+  with_server(() => {
+    root = person("root")
+    rita = new_admin("rita")
+    for action in Action.all {
+      expect root.tries(action, rita.id) == 403
+      expect rita.tries(action, rita.id) == 403
+    }
+
+    expect rita.tries(:disable, root.id) == 204
+    if each(false, true) { restart_with("root") }
+    expect root.client.post("/users", new_user("eve", "compliance")).status() == 401
+    expect try_login("root", "root password").status() == 403
+
+    expect rita.tries(:enable, root.id) == 204
+    expect person("root").tries(:disable, rita.id) == 403
   })
 }
