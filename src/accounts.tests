@@ -112,3 +112,66 @@ test "an administrator who has left is shut out by one that a restart adds" {
     expect person("root").tries(:disable, rita.id) == 403
   })
 }
+
+type AdminName = root | rita | sam | tom
+
+// `by` and `on` count round the administrators that there are so far.
+type Step = restart(AdminName) | act(by: u8, action: Action, on: u8)
+type History = List<Step> where it.size <= 12
+
+data Modeled { name: AdminName, person: Person, password: Text, is_disabled: Bool = false }
+
+fn Modeled.new(name: AdminName) -> Modeled {
+  Modeled { name, person: person(name.name), password: "{name} password" }
+}
+
+// Checks that their session has ended, and that they get another unless they're disabled.
+fn Modeled.log_in_again(edit self) {
+  expect @person.client.get("/users").status() == 401
+  login = try_login(@name.name, @password)
+  expect login.status() == if @is_disabled { 403 } else { 200 }
+  if not @is_disabled { @person.client = as_user(@name.name).with_login(login) }
+}
+
+test "whatever has happened, an administrator manages just those added before them" (
+  history: History,
+) {
+  set_time_limit(5m)
+  with_server(() => {
+    var admins: List<Modeled> = [Modeled(:root)]  // in the order that they were added
+    for number, step in [Step.restart(:rita)] + history {
+      match step {
+        :restart(name) => {
+          restart_with(name.name)
+          if not admins.any(admin => admin.name == name) { admins.push(Modeled(name)) }
+        }
+        :act(by, action, on) => {
+          (actor, target) = (by % admins.size, on % admins.size)
+          password = "new password {number}"
+          status = admins[actor].person.tries(action, admins[target].person.id, password)
+          expect status
+            == if admins[actor].is_disabled { 401 } else if target < actor { 204 } else { 403 }
+
+          edit admin = admins[target]
+          if status == 204 and (action is not :enable or admin.is_disabled) {
+            match action {
+              :disable => admin.is_disabled = true
+              :enable => admin.is_disabled = false
+              :reset => admin.password = password
+            }
+
+            admin.log_in_again()
+          }
+        }
+      }
+
+      for admin in admins {
+        statuses = (
+          admin.person.client.get("/users").status(),
+          try_login(admin.name.name, admin.password).status(),
+        )
+        expect statuses == if admin.is_disabled { (401, 403) } else { (200, 200) }
+      }
+    }
+  })
+}
