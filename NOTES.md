@@ -1,11 +1,7 @@
 # Notes
 
 ## Open questions
-SPEC.md leaves these open. Each has the answer that the program gives today.
-
-- **Who may shut out an administrator who has left?** Nobody. A restart can add another, who gets 403
-  for disabling the first or resetting their password. Administrators could be let disable each other,
-  but then one stolen account could lock out the rest.
+None.
 
 ## Rules that must always hold
 1. No edition is released while a restriction holds it, judged at the moment of release.
@@ -18,6 +14,8 @@ SPEC.md leaves these open. Each has the answer that the program gives today.
 6. Only compliance staff change companies, ownership, restrictions and disclosure rules.
 7. A company's short name brings the same holds and disclosures as its full name, and never stops
    that or an alias being found.
+8. An administrator can never disable, enable or reset one who was added later. They can do so to any
+   who was added before them, so a restart with a new name always regains control.
 
 ## Other rules
 The owner has decided these:
@@ -60,6 +58,8 @@ These fill in the details:
 - A revision gets a new version, and goes to the back of the queue. It's refused once any edition is out.
 - Deleting a note withdraws its pending regions, and removes the note only if none was released.
 - An account has one role for good. Accounts, regions and companies are never removed.
+- The `role` in a login's reply is a rank. It's 0 for all but administrators, and each new one of those
+  has a higher rank than the others.
 - A body may have 200,000 bytes, a disclosure 10,000, and a title, a name or a reason 300. There may
   be 250 regions, and 200 aliases for a company.
 - A release that would take over about a second of computing gets 422, and saves nothing. One whose

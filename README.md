@@ -42,6 +42,21 @@ api $sue POST /reviews/$note/release '{"version":1,"regions":["uk"]}'
 api $ursula GET /editions/$note                                         # with its disclosure
 ```
 
+### Replacing an administrator
+An administrator may disable, enable or reset the password of any who was added before them. For
+themselves, or one who was added later, they get 403. Those who were saved before the service had this
+rule count as added together, so none of them can manage another.
+
+1. Restart the service with a new `ADMIN_NAME` and `ADMIN_PASSWORD`. No account of any kind may have
+   that name already. A name that's in use adds nobody, resets no password, and doesn't bring back an
+   administrator who is disabled.
+2. Log in as the new administrator.
+3. Call `POST /users/:id/disable` with the old one's `id`. Their tokens then get 401, and their login
+   gets 403.
+4. Go through `GET /users`. Accounts that they added still work, so disable any that you don't know,
+   and reset any password that they may know, above all for compliance staff. Do the same for any
+   administrator who was added before them, since they could have reset that password too.
+
 ### Memory
 Set the service's memory limit with `STET_MEMORY`, as in `STET_MEMORY=2G tmp/main`. Without it, the
 limit is the container's, or the whole machine's. Keep the data under half of the limit: the log warns
@@ -140,12 +155,15 @@ a request that panics or runs out of time or room, which saves nothing.
   they save. That covers the seven routes that are listed in src/secrecy.stet, and not their timing.
 - In a list of words, the search for names finds only runs of whole words. It finds every run that
   spells a name, provided that the index of names answers rightly.
+- The rank that's chosen for a new administrator is above that of every account in the list that it's
+  chosen from. It's the server library that compares ranks, and that's only tested.
 
 **Checked as each change is saved,** and proved only of the release route: an edition lacks no required
 disclosure, and repeats none.
 
 **Checked by the compiler:** the modules that serve analysts and clients don't call the functions
-that open the register, and no route opts out of the proofs.
+that open the register, and no route opts out of the proofs, changes a rank or skips the library's
+comparison of ranks.
 
 **Only tested:**
 - The rest of finding companies: splitting a text into words, ignoring case and accents, reading
@@ -157,4 +175,5 @@ that open the register, and no route opts out of the proofs.
 - That no route tells an analyst or a client of a deal that's added, changed, removed or has lapsed,
   of the entries that come with one, or of a quiet period. Supervisors get the same replies for a deal
   as for a quiet period in every region.
+- Which administrators may manage each other, in drawn histories of restarts, disables, enables and resets.
 - Races, crashes and disk failures, and a note of the largest size against 10,000 companies.

@@ -11,3 +11,5 @@ limits src/main.stet
   only src/state, src/reviews, src/releases may use src/state.State.facts_about
   // No route may opt out of the proofs in `State.rules`.
   nobody may use saved_state.Tx.skip_proof
+  // An account's rank never changes, and only a higher rank can manage it.
+  nobody may use members.set_role, members.allowed_by_app

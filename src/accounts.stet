@@ -2,11 +2,11 @@
 import json { Json }
 import server/account
 import server/http { Anyone, Created, NoLimit, Reply, Request, Response, SignedIn }
-import server/members
+import server/members { Member }
 import server/verbs { Verbs }
 import ./access { Admin }
 import ./paging { Page, Wanted }
-import ./state { database, Role }
+import ./state { admin_rank, database, Role }
 
 pub fn add_routes(edit router: http.Router<Text>) {
   router.write("POST /logout", log_out)
@@ -21,6 +21,23 @@ pub fn add_routes(edit router: http.Router<Text>) {
     group.write("PUT /password", change_password)
     group.write("PUT /users/:id/password", reset_password)
   })
+}
+
+// `members.as_staff` covers only those of a lower rank than the caller. So a new administrator can
+// manage all the earlier ones, and none of those can manage the new one. A name that's already in
+// use changes nothing.
+pub fn add_admin_from_settings() {
+  rank = rank_above(database.members().list().items)
+  members.add_admin_from_env("ADMIN_NAME", "ADMIN_PASSWORD", database, role: rank)
+}
+
+fn rank_above(everyone: [Member]) -> Int {
+  claim result >= admin_rank
+  claim every member in everyone { result > member.role }
+
+  var rank = admin_rank
+  for member in everyone { rank = max(rank, member.role + 1) }
+  rank
 }
 
 // server/members slows down anyone who guesses passwords.

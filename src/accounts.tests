@@ -1,3 +1,4 @@
+import tasks
 import server/scenarios { TestClient, anonymous, as_user, kill, start }
 import ./scenes { added, signed_in, new_user, try_login, with_server }
 
@@ -173,5 +174,30 @@ test "whatever has happened, an administrator manages just those added before th
         expect statuses == if admin.is_disabled { (401, 403) } else { (200, 200) }
       }
     }
+  })
+}
+
+test "a restart with the name of another kind of account makes no administrator" {
+  with_server(() => {
+    root = person("root")
+    _ = added(root.client, "ann", "analyst")
+    restart_with("ann")
+    expect signed_in("ann").get("/users").status() == 403
+    expect new_admin("rita").tries(:disable, root.id) == 204
+  })
+}
+
+test "when three administrators race to disable each other, the latest is left in control" {
+  set_time_limit(5m)
+  with_server(() => {
+    admins = [person("root"), new_admin("rita"), new_admin("sam")]
+    pairs = [(2, 0), (2, 1), (1, 0), (1, 2), (0, 2)]
+    statuses = simulate(only: [], () => tasks.map_index(pairs.size, i => {
+      (actor, target) = pairs[i]
+      admins[actor].tries(:disable, admins[target].id)
+    }))
+
+    expect statuses[..2] == [204, 204]
+    expect admins.map(admin => admin.client.get("/users").status()) == [401, 401, 200]
   })
 }

@@ -15,6 +15,8 @@
 // 6. Only compliance staff change the register: access.stet, and `State.rules`.
 // 7. A short name counts as the full name does: one index in register.stet has all of a company's
 //    names, and clearance only sees its code.
+// 8. No administrator manages a later one: the claims on `rank_above` in accounts.stet, and
+//    package.stet keeps routes from changing a rank or going round one.
 
 import cores
 import settings
@@ -62,7 +64,7 @@ pub fn main() {
   // Check the settings first, since opening the data may upgrade it, and that can't be undone.
   http_config.validate(host)
   with saved_state.Store = database.open() {
-    members.add_admin_from_env("ADMIN_NAME", "ADMIN_PASSWORD", database, role: admin_rank)
+    accounts.add_admin_from_settings()
     cores.each(config.core_count(port), _ => {
       http.serve(
         host,

@@ -9,7 +9,8 @@ import ./periods
 import ./register { Register }
 import ./terms { Code, Label }
 
-// The server library's rank for an administrator, who manages accounts and has no `Role`.
+// The server library's lowest rank for an administrator, who manages accounts and has no `Role`.
+// Each new one ranks above all the others.
 pub const admin_rank = 1
 
 // A client reads the editions of one region.
