@@ -10,7 +10,7 @@ supervisor release the editions that are clear. Analysts only ever see "pending"
     ADMIN_NAME=root ADMIN_PASSWORD='root password' tmp/main
 
 It listens on `HOST` and `PORT` (127.0.0.1:8080), and saves its data in the folder `DATA` (data/).
-The two `ADMIN_` settings add the first administrator. The data is also held in memory, and its
+The two `ADMIN_` settings add an administrator. The data is also held in memory, and its
 files aren't encrypted. Put it behind a proxy for TLS, and set `STET_BEHIND_PROXY=https`, or every
 caller counts as one address.
 
@@ -50,9 +50,8 @@ rule count as added together, so none of them can manage another.
 1. Restart the service with a new `ADMIN_NAME` and `ADMIN_PASSWORD`. No account of any kind may have
    that name already. A name that's in use adds nobody, resets no password, and doesn't bring back an
    administrator who is disabled.
-2. Log in as the new administrator.
-3. Call `POST /users/:id/disable` with the old one's `id`. Their tokens then get 401, and their login
-   gets 403.
+2. Log in as the new administrator, and find the old one's `id` in `GET /administrators`.
+3. Call `POST /users/:id/disable` with it. Their tokens then get 401, and their login gets 403.
 4. Go through `GET /users`. Accounts that they added still work, so disable any that you don't know,
    and reset any password that they may know, above all for compliance staff. Do the same for any
    administrator who was added before them, since they could have reset that password too.
@@ -82,6 +81,7 @@ Bodies are JSON, and `?` marks a field that may be left out. `POST /login` takes
 | Anyone signed in | `POST /logout`, `GET /regions` | |
 | | `PUT /password` | `old_password`, `password` |
 | Administrator | `GET`, `POST /users` | `name`, `password`, `role`: `"analyst"`, `"supervisor"`, `"compliance"` or `{"client": region}` |
+| | `GET /administrators` | Each one's `id`, `name` and `disabled`. They aren't in `GET /users` |
 | | `POST /users/:id/disable`, `POST /users/:id/enable` | |
 | | `PUT /users/:id/password` | `password` |
 | Compliance | `PUT /regions/:code` | `name` |

@@ -11,6 +11,7 @@ import ./state { admin_rank, database, Role }
 pub fn add_routes(edit router: http.Router<Text>) {
   router.write("POST /logout", log_out)
   router.read("GET /users", list_users)
+  router.read("GET /administrators", list_administrators)
   router.write("POST /users/:id/disable", disable)
   router.write("POST /users/:id/enable", enable)
 
@@ -72,6 +73,26 @@ fn list_users(_: Admin, wanted: Wanted) -> Page<User> {
   })
 
   Page { items: users, next: page.next }
+}
+
+data Administrator is Json { id: Text, name: Text, disabled: Bool }
+
+// Administrators are few and far between, so a page passes as many accounts as it takes to fill it.
+fn list_administrators(_: Admin, request: Request, wanted: Wanted) -> Page<Administrator> {
+  everyone = database.members()
+  request.compute(() => {
+    var items = List<Administrator>()
+    for passed, member in everyone.list(wanted.cursor).items {
+      if member.role < admin_rank { continue }
+      if items.size == wanted.limit {
+        return Page { items, next: everyone.list(wanted.cursor, limit: passed).next }
+      }
+
+      items.push(Administrator { id: member.id, name: member.name, disabled: member.disabled })
+    }
+
+    Page { items, next: none }
+  })
 }
 
 fn disable(admin: Admin, request: Request, id: Str) -> Response {

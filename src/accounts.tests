@@ -201,3 +201,44 @@ test "when three administrators race to disable each other, the latest is left i
     expect admins.map(admin => admin.client.get("/users").status()) == [401, 401, 200]
   })
 }
+
+test "administrators are listed apart from other accounts, even once they're disabled" {
+  with_server(() => {
+    root = person("root")
+    cora = added(root.client, "cora", "compliance")
+    rita = new_admin("rita")
+    expect cora.get("/administrators").status() == 403
+    expect root.client.get("/administrators").int_at("items.size") == 2
+
+    expect rita.tries(:disable, root.id) == 204
+    listed = rita.client.get("/administrators")
+    for at, (id, name, disabled) in [(root.id, "root", true), (rita.id, "rita", false)] {
+      expect listed.json_at("items.{at}")
+        == json.object().put("id", id).put("name", name).put("disabled", disabled).finish()
+    }
+
+    expect rita.client.get("/users").int_at("items.size") == 1
+  })
+}
+
+test "a page of administrators is full, whatever other accounts come between them" {
+  names: List<Text> = ["root", "rita", "sam"]
+  (limit, others) = (each(1..=4), each(0, 1, 5))
+  with_server(() => {
+    for name in names {
+      admin = new_admin(name).client
+      for n in 0..others { _ = added(admin, "{name}-{n}", "analyst") }
+    }
+
+    root = signed_in("root")
+    var pages = List<List<Text>>(), cursor = ""
+    loop {
+      reply = root.get("/administrators?limit={limit}&cursor={cursor}")
+      page = json.decode<Page<Administrator>>(reply.body)
+      pages.push(page.items.map(admin => admin.name))
+      cursor = page.next else break
+    }
+
+    expect pages == names.chunks(limit).map(chunk => copy chunk)
+  })
+}

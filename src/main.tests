@@ -18,6 +18,7 @@ test "each route refuses every role but its own" {
     everyone = [admin, analyst, supervisor, compliance, client]
     var routes: List<(Text, Text, List<TestClient>)> = [
       ("GET POST", "/users", [admin]),
+      ("GET", "/administrators", [admin]),
       ("POST", "/users/x/disable", [admin]),
       ("POST", "/users/x/enable", [admin]),
       ("PUT", "/users/x/password", [admin]),
