@@ -16,6 +16,7 @@ None.
    that or an alias being found.
 8. An administrator can never disable, enable or reset one who was added later. They can do so to any
    who was added before them, so a restart with a new name always regains control.
+9. Data that an earlier build saved still opens.
 
 ## Other rules
 The owner has decided these:

@@ -176,4 +176,5 @@ comparison of ranks.
   of the entries that come with one, or of a quiet period. Supervisors get the same replies for a deal
   as for a quiet period in every region.
 - Which administrators may manage each other, in drawn histories of restarts, disables, enables and resets.
+- That data from before short names and administrators' ranks still opens, with its editions unchanged.
 - Races, crashes and disk failures, and a note of the largest size against 10,000 companies.

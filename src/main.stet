@@ -17,6 +17,7 @@
 //    names, and clearance only sees its code.
 // 8. No administrator manages a later one: the claims on `rank_above` in accounts.stet, and
 //    package.stet keeps routes from changing a rank or going round one.
+// 9. Saved data still opens: the record of types in saved/, and test/old_data.stet.
 
 import cores
 import settings

@@ -1,57 +1,16 @@
 // Runs the built server on a large register, with the longest note going to the most regions, and
 // kills it to see that the editions are really on the disk.
-//
-// This starts in an empty folder, with the program's path in PROGRAM and its address in URL.
 import exec
 import json
-import settings
 import tasks
 import web
+import ./support/service { add_user, log_in, send, start }
 
 const company_count = 10_000
 const rule_count = 2_000
 const region_count = 250
 const longest_body = 200_000
 const period = `{"from":"2020-01-01"}`
-
-// Starts the server, and waits until it says that it's ready.
-fn start() -> exec.Child {
-  program = settings.program("PROGRAM") else panic("PROGRAM isn't set")
-  options = exec.Start {
-    output: :pipe,
-    settings: [
-      exec.EnvVar { name: "ADMIN_NAME", value: "root" },
-      exec.EnvVar { name: "ADMIN_PASSWORD", value: "root password" },
-    ],
-    overrides: exec.any_environment(),
-  }
-
-  :started(server) = exec.start(program, options) else panic("the server didn't start")
-  if Exec.stream(server, :output)?.next() is none { panic("the server didn't start") }
-  server
-}
-
-fn send(client: web.Client, method: Str, path: Url, take body: json.Writer) -> json.Doc {
-  text = body.finish()
-  client.request(path, web.Request { method, body: :json(text) }).json()
-}
-
-fn credentials(name: Str) -> json.Writer {
-  json.object().put("name", name).put("password", "{name} password")
-}
-
-fn log_in(name: Str) -> web.Client {
-  url = settings.url("URL") else panic("URL isn't set")
-  var client = web.Client { site: web.site(url) }
-  token = send(client, "POST", "/login", credentials(name)).at("token").text()
-  client.auth = web.bearer_from_secret(copy token, url)
-  client
-}
-
-fn add_user(admin: web.Client, name: Str, role: Str) -> web.Client {
-  _ = send(admin, "POST", "/users", credentials(name).raw("role", role))
-  log_in(name)
-}
 
 // The companies form one tree under c0, in which each owns up to four others.
 fn fill_register(compliance: web.Client) {
