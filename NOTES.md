@@ -1,7 +1,9 @@
 # Notes
 
 ## Open questions
-None.
+- **Should disabling an administrator also shut out the accounts that they added or reset?** It doesn't,
+  since that could be everyone. So one who kept the password of a compliance account can read deals
+  until that's disabled or reset too. README.md makes that a step in replacing them.
 
 ## Rules that must always hold
 1. No edition is released while a restriction holds it, judged at the moment of release.

@@ -118,10 +118,12 @@ So "HSBC Holdings plc" is found in "Buy HSBC". The endings, ignoring case, full 
 "Next plc" is then found in every "next". Save such a company with `"shorten": false`, and it has no
 short name. Each `PUT` that leaves `shorten` out sets it to `true`. Every reply that shows a company has
 `shorten`, and also `short_name` if anything was dropped, so look there for what's searched for.
+Companies that were saved before there were short names are shortened too, so go through those once.
 
 The rule guesses nothing else, and aliases are never shortened. So these still need an alias:
 - A name without an ending that isn't listed, or isn't a part by itself: "Nokia" for "Nokia Oyj", or
-  "Acme" for "Acme Co.,Ltd.", "Acme S. A." or "Acme (Holdings) Ltd".
+  "Acme" for "Acme Co.,Ltd.", "Acme S. A." or "Acme (Holdings) Ltd". An ending is also missed if it has
+  an invisible character, as a pasted one may.
 - Anything shorter than the short name: "Lloyds" for "Lloyds Banking Group plc", "Sage" for "The Sage
   Group plc", or "Merck" for "Merck and Co", whose short name is "Merck and".
 - Tickers, inflections, misspellings and look-alike letters from other alphabets.
