@@ -1,9 +1,9 @@
 # Notes
 
 ## Open questions
-- **Should disabling an administrator also shut out the accounts that they added or reset?** It doesn't,
-  since that could be everyone. So one who kept the password of a compliance account can read deals
-  until that's disabled or reset too. README.md makes that a step in replacing them.
+- **Should an inclusion follow a note's words into a new note?** It doesn't, since a ruling is for one
+  note. So if an analyst submits a held "Britain's largest grocer will be bid for" again, the copy is
+  cleared until compliance staff include Tesco there too, and nothing tells them of it.
 
 ## Rules that must always hold
 1. No edition is released while a restriction holds it, judged at the moment of release.
@@ -19,6 +19,12 @@
 8. An administrator can never disable, enable or reset one who was added later. They can do so to any
    who was added before them, so a restart with a new name always regains control.
 9. Data that an earlier build saved still opens.
+10. A company that the search finds always counts, unless a recorded exclusion by compliance staff
+    covers that very note, version and every name that it's found by.
+11. An included company counts until compliance staff rule otherwise, whatever the analyst does to that
+    note.
+12. Only compliance staff can make or read a ruling, and nobody can change or erase one. It changes
+    nothing that an analyst sees, nor the note's place in the queue.
 
 ## Other rules
 The owner has decided these:
@@ -37,6 +43,7 @@ The owner has decided these:
 - A hold needn't stay secret from an analyst who times requests. Writes take turns, so theirs can wait
   behind a release that's then refused. A note that stays pending for long hints at a hold too.
 - An analyst may have 1,000 pending notes, or about 200 MB, with no quota in bytes.
+- Disabling an administrator leaves other accounts as they are, including those that they added or reset.
 
 These fill in the details:
 - A name is found in the title or the body as whole words, whatever its case, accents, spacing and
@@ -47,8 +54,14 @@ These fill in the details:
 - "O₂" is "O2", and "Ⅲ" is "III". Signs such as "+", "²" and "™" are read both as punctuation and as
   what they stand for. So "Smith+Nephew" is "Smith & Nephew", and the name "E²" is found in "P/E" too.
   Each reading treats all of the signs alike, so "E²™ Energy" isn't "E2 Energy".
-- A name that's also an ordinary word is found wherever that word is. Nobody can override a hold:
-  the note or the register has to change.
+- A name that's also an ordinary word is found wherever that word is. Compliance staff can exclude
+  its company from one note, but nobody can override a hold on a company that counts.
+- A place runs from a name's first word to its last, with that word's accents. Places may overlap, and
+  of those that begin at the same character, the longest is quoted.
+- A quote's 40 characters are Unicode code points, and it never runs from the title into the body.
+- Names are sorted by code point, so "BP" comes before "Bp" and "aral".
+- A ruling that repeats the one before, or a reset with nothing to undo, is recorded like any other.
+- An exclusion replaces an inclusion for good. When it stops covering the note, the search decides.
 - Clearance uses the links, names and rules of the day of release, and not of submission.
 - Links between the same two companies add up while they overlap, and a company's stakes may total
   over 100%, so that stale data never stops a takeover being recorded.
