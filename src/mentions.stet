@@ -9,7 +9,13 @@
 import text_search
 import unicode
 
-pub fn has_words(name: Str) -> Bool { not words(name, :skipped).is_empty() }
+// A part of a text, in bytes.
+pub data Span { start: Int, end: Int }
+
+// A text's words as they're compared, and where each one was typed.
+pub data Reading { words: List<Text> = [], spans: List<Span> = [] }
+
+pub fn has_words(name: Str) -> Bool { not reading_of(name, :skipped).words.is_empty() }
 
 // Unlike `has_words`, this is false for a lone "&".
 pub fn has_letter_or_digit(text: Str) -> Bool {
@@ -17,18 +23,18 @@ pub fn has_letter_or_digit(text: Str) -> Bool {
 }
 
 // Returns the spellings that a name is looked up by.
-pub fn name_keys(name: Str) -> List<Text> { readings(name).map(reading => reading.join("")) }
+pub fn name_keys(name: Str) -> List<Text> { readings(name).map(reading => reading.words.join("")) }
 
 // Returns each run of the text's words that begins some name's key, which includes every key that
 // the text mentions. Runs may overlap, so "Acme Mining" mentions both itself and "Acme".
 pub fn candidate_keys(text: Str, begins_a_key: fn(Str) -> Bool) -> Set<Text> {
   var keys = Set<Text>()
-  for reading in readings(text) { keys.add_all(runs_in(reading, begins_a_key)) }
+  for reading in readings(text) { keys.add_all(runs_in(reading.words, begins_a_key)) }
   keys
 }
 
-fn readings(text: Str) -> List<List<Text>> {
-  var both: List<List<Text>> = [words(text, :skipped), words(text, :spelled_out)]
+pub fn readings(text: Str) -> List<Reading> {
+  var both: List<Reading> = [reading_of(text, :skipped), reading_of(text, :spelled_out)]
   both.dedup()
   both
 }
@@ -155,13 +161,14 @@ fn may_lack_spaces(script: unicode.Script) -> Bool {
 }
 
 // Splitting has to come before normalizing, which would turn "Acme™" into the one word "AcmeTM".
-fn words(text: Str, signs: Signs) -> List<Text> {
-  var found = List<Text>(), word = "", previous = CharKind.gap
-  for c in text.chars {
+fn reading_of(text: Str, signs: Signs) -> Reading {
+  var found = Reading {}, word = "", start = 0, previous = CharKind.gap
+  for (at, c) in unicode.char_indices(text) {
     kind = kind_of(c)
     if kind is :accent { continue }
     if kind != previous or kind is not :letter | :caseless | :digit {
-      end_word(edit found, edit word)
+      found.end_word(edit word, Span { start, end: at })
+      start = at
     }
 
     match kind {
@@ -174,13 +181,17 @@ fn words(text: Str, signs: Signs) -> List<Text> {
     previous = kind
   }
 
-  end_word(edit found, edit word)
+  found.end_word(edit word, Span { start, end: text.size })
   found
 }
 
-fn end_word(edit found: List<Text>, edit word: Text) {
+fn Reading.end_word(edit self, edit word: Text, span: Span) {
   folded = fold(word)
-  if not folded.is_empty() { found.push(folded) }
+  if not folded.is_empty() {
+    @words.push(folded)
+    @spans.push(span)
+  }
+
   word.clear()
 }
 
