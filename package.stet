@@ -9,6 +9,7 @@ limits src/main.stet
   // The routes of analysts and clients can't reach the register.
   only src/compliance, src/secrecy may use src/state.State.register
   only src/state, src/reviews, src/releases may use src/state.State.facts_about
+  only src/reviews may use src/state.State.matches_in
   // No route may opt out of the proofs in `State.rules`.
   nobody may use saved_state.Tx.skip_proof
   // An account's rank never changes, and only a higher rank can manage it.

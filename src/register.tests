@@ -75,6 +75,10 @@ test "the index finds the same companies as trying every name against every run 
   }
 
   expect register.mentioned_in([text]) == expected
+
+  matches = register.matches_in([text])
+  expect matches.map(found => copy found.company) == expected.keys().sorted()
+  expect matches.all(found => found.evidence.value.count > 0)
 }
 
 const legal_endings = [

@@ -10,6 +10,7 @@ import ./entries { Entry }
 import ./library { Note, NoteView, Status }
 import ./paging { Page, PageSize }
 import ./policy { Restriction }
+import ./register { Match }
 import ./state { State, database }
 
 pub fn add_routes(edit router: http.Router<Text>) {
@@ -63,7 +64,11 @@ fn clearance_of(state: State, note: Note, now: Moment) -> List<PendingEdition> {
   })
 }
 
-data Explanation is Json { mentions: List<Text>, restrictions: List<Entry<Restriction>> }
+data Explanation is Json {
+  mentions: List<Text>,
+  restrictions: List<Entry<Restriction>>,
+  matches: List<Match>,
+}
 
 fn explain(_: Compliance, request: Request, id: Str) -> Explanation {
   now = Clock.now()
@@ -74,6 +79,7 @@ fn explain(_: Compliance, request: Request, id: Str) -> Explanation {
     Explanation {
       mentions: facts.mentioned.keys().sorted(),
       restrictions: holding.map(((key, restriction)) => Entry(key, restriction)),
+      matches: state.matches_in(note),
     }
   })
 }

@@ -1,5 +1,6 @@
+import json
 import server/scenarios { day, wait }
-import ./scenes { deal, disclosure, draft, link, quiet_period, with_bank }
+import ./scenes { deal, disclosure, draft, link, quiet_period, with_bank, with_bp_and_tesco }
 
 with scenarios
 
@@ -81,7 +82,9 @@ test "findings list only the restrictions that hold one of the note's pending re
     _ = bank.record("/restrictions", quiet_period("acme", ["us"]))
     uk_only = bank.analyst.post("/notes", `{"title":"Acme","body":"Buy.","regions":["uk"]}`)
     findings = bank.compliance.get("/reviews/{uk_only.text_at("id")}/findings")
-    expect findings.body == `{"mentions":["acme"],"restrictions":[]}`
+    expect findings.body
+      == `{"mentions":["acme"],"restrictions":[],`
+        + `"matches":[{"company":"acme","name":"acme","count":1,"quotes":["Acme"]}]}`
 
     id = bank.submit("Buy Acme.")
     expect bank.release(id, ["uk"]).status() == 200
@@ -103,5 +106,56 @@ test "the queue has pending notes, oldest first" {
     queue = bank.supervisor.get("/reviews")
     expect queue.text_at("items.0.id") == first and queue.text_at("items.1.id") == second
     expect bank.supervisor.get("/reviews?status=released").int_at("items.size") == 0
+  })
+}
+
+fn match_json(company: Str, name: Str, count: Int, quotes: List<Text>) -> Text {
+  json.object()
+    .put("company", company)
+    .put("name", name)
+    .put("count", count)
+    .put("quotes", quotes)
+    .finish()
+}
+
+test "findings show what the search matched" {
+  with_bp_and_tesco(bank => {
+    body = "Tesco gains 20bp, then 50 BP."
+    bp = match_json("bp", "BP", 2, [body, body])
+    tesco = match_json("tesco", "Tesco", 1, [body])
+    expect bank.findings(bank.submit(body)).json_at("matches") == "[{bp},{tesco}]"
+  })
+}
+
+test "there's a match for each company and each different name, in order" {
+  with_bp_and_tesco(bank => {
+    bank.save_company("bp", "BP p.l.c.", ["bp", "BP", "Amoco", "B.P.", "bp"])
+    bank.save_company("banco", "Banco Popular", ["BP"])
+    id = bank.submit("Tesco over BP plc, by 20bp.")
+    expect bank.matched(id)
+      == ["banco: BP", "bp: B.P.", "bp: BP", "bp: BP p.l.c.", "bp: bp", "tesco: Tesco"]
+
+    findings = bank.findings(id)
+    for i, count in [2, 2, 2, 1, 2, 1] { expect findings.int_at("matches.{i}.count") == count }
+  })
+}
+
+test "quotes are as the analyst typed them, with the title's first" {
+  with_bp_and_tesco(bank => {
+    bank.save_company("ing", "ING Group")
+    bank.save_company("nestle", "Nestle SA")
+    (title, body) = ("Growth in G7", "NESTLÉ's bank is I.N.G.")
+    id = bank.analyst.post("/notes", draft(title, body)).text_at("id")
+    ing = match_json("ing", "ING", 2, [title, body])
+    nestle = match_json("nestle", "Nestle", 1, [body])
+    expect bank.findings(id).json_at("matches") == "[{ing},{nestle}]"
+
+    padded = bank.submit("{"x".repeat(50)} 50bp {"y".repeat(50)}")
+    expect bank.findings(padded).json_at("matches.0")
+      == match_json("bp", "BP", 1, ["{"x".repeat(37)} 50bp {"y".repeat(39)}"])
+
+    longest = bank.findings(bank.submit("1bp ".repeat(50_000)))
+    expect longest.int_at("matches.0.count") == 50_000
+    expect longest.int_at("matches.0.quotes.size") == 50
   })
 }

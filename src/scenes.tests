@@ -156,3 +156,29 @@ pub fn Bank.cover_bolt(self) -> Text {
   expect @release(@submit("Hold Bolt."), ["uk"]).status() == 200
   @submit("Buy Bolt.")
 }
+
+pub fn Bank.save_company(self, code: Str, name: Str, aliases: List<Text> = []) {
+  company = json.object().put("name", name).put("aliases", aliases).finish()
+  expect @compliance.put("/companies/{code}", company).text_at("name") == name
+}
+
+// BP is found in every note that has "20bp".
+pub fn with_bp_and_tesco(scene: fn(Bank)) {
+  with_bank(bank => {
+    bank.save_company("bp", "BP p.l.c.")
+    bank.save_company("tesco", "Tesco PLC")
+    _ = bank.record("/disclosure-rules", disclosure("We advise BP.", "bp"))
+    _ = bank.record("/disclosure-rules", disclosure("We own Tesco.", "tesco"))
+    scene(bank)
+  })
+}
+
+pub fn Bank.findings(self, id: Str) -> Reply { @compliance.get("/reviews/{id}/findings") }
+
+// Returns each of a note's matches as "company: name".
+pub fn Bank.matched(self, id: Str) -> List<Text> {
+  findings = @findings(id)
+  List.filled_by(findings.int_at("matches.size"), i => {
+    "{findings.text_at("matches.{i}.company")}: {findings.text_at("matches.{i}.name")}"
+  })
+}

@@ -6,7 +6,7 @@ import server/store
 import ./clearance { Facts }
 import ./library { Edition, Editions, Note, Notes }
 import ./periods
-import ./register { Register }
+import ./register { Match, Register }
 import ./terms { Code, Label }
 
 // The server library's lowest rank for an administrator, who manages accounts and has no `Role`.
@@ -42,11 +42,15 @@ pub fn State.check_regions(self, field: Str, codes: [Code]) {
   }
 }
 
-// This and `facts_about` are the only ways to the register, and package.stet says who may use each.
+// These three are the only ways to the register, and package.stet says who may use each.
 pub fn State.register(self) -> edit Register { @private_register }
 
 pub fn State.facts_about(self, note: Note, now: Moment) -> Facts {
   @private_register.facts_about([note.title, note.body], periods.london_day(now))
+}
+
+pub fn State.matches_in(self, note: Note) -> List<Match> {
+  @private_register.matches_in([note.title, note.body])
 }
 
 pub State is saved_state.Stored {
