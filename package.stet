@@ -7,7 +7,7 @@ limits src/main.stet
   // `including` lets an operator link a subfolder to another disk, which they name in MORE_DATA.
   may edit ($DATA or data) including $MORE_DATA
   // The routes of analysts and clients can't reach the register.
-  only src/compliance, src/secrecy may use src/state.State.register
+  only src/compliance, src/rulings, src/secrecy may use src/state.State.register
   only src/state, src/reviews, src/releases may use src/state.State.facts_about
   only src/reviews may use src/state.State.matches_in
   // No route may opt out of the proofs in `State.rules`.

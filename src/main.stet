@@ -34,6 +34,7 @@ import ./editions
 import ./regions
 import ./releases
 import ./reviews
+import ./rulings
 import ./secrecy
 import ./state { admin_rank, database }
 
@@ -41,6 +42,7 @@ fn add_routes(edit router: http.Router<Text>) {
   accounts.add_routes(edit router)
   regions.add_routes(edit router)
   reviews.add_routes(edit router)
+  rulings.add_routes(edit router)
   editions.add_routes(edit router)
   router.health("/healthz", () => true)
 

@@ -31,6 +31,8 @@ test "each route refuses every role but its own" {
       ("GET", "/reviews", [supervisor, compliance]),
       ("GET", "/reviews/x", [supervisor, compliance]),
       ("GET", "/reviews/x/findings", [compliance]),
+      ("POST", "/reviews/x/rulings", [compliance]),
+      ("GET", "/rulings", [compliance]),
       ("POST", "/reviews/x/release", [supervisor]),
       ("GET", "/editions", [client]),
       ("GET", "/editions/x", [client]),

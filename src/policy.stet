@@ -1,5 +1,6 @@
-// What compliance staff say about publishing: what's restricted, and what has to be disclosed.
-// Leaving out `regions` means every region, including any that are added later.
+// What compliance staff say about publishing: what's restricted, what has to be disclosed, and
+// which companies a note is about. Leaving out `regions` means every region, including any that are
+// added later.
 import json { Json }
 import ./control { Percent }
 import ./periods { Period }
@@ -36,3 +37,20 @@ pub data DisclosureRule {
 } where company is not none or threshold is none, "a threshold needs a company"
 
 pub DisclosureRule is Json
+
+pub type Decision = include | exclude | reset
+pub Decision is Json
+
+// Corrects the search for one company in one note.
+pub data Ruling {
+  note: Text,
+  version: Int,
+  company: Code,
+  decision: Decision,
+  reason: Label,
+  names: List<Text>?,  // those that the company was found by
+  by: Text,            // a member id
+  at: Moment,
+} where (names is not none) == (decision is :exclude), "just an exclusion has names"
+
+pub Ruling is Json

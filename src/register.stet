@@ -12,7 +12,7 @@ import ./control { Holdings, Percent, Stake }
 import ./mentions
 import ./periods { Period }
 import ./places { Evidence }
-import ./policy { DisclosureRule, Restriction }
+import ./policy { DisclosureRule, Restriction, Ruling }
 import ./short_names
 import ./terms { Code, Label }
 
@@ -72,7 +72,14 @@ pub DisclosureRuleIndexes is store.Indexes<Text, DisclosureRule> {
   }
 }
 
-// Companies are keyed by their codes, and are never removed. The other tables are keyed by ids.
+pub data RulingIndexes { note: store.Index<Text> }
+
+pub RulingIndexes is store.Indexes<Text, Ruling> {
+  fn add_keys(edit self, _id: Text, ruling: Ruling) { @note.add(ruling.note) }
+}
+
+// Companies are keyed by their codes, and are never removed. The other tables are keyed by ids,
+// which sort in the order that they were made.
 pub type Register {
   pub companies: store.Table<Text, Company, store.InMemory, CompanyIndexes> = store.Table(),
   pub links: store.Table<Text, Link, store.InMemory, LinkIndexes> = store.Table(),
@@ -80,17 +87,19 @@ pub type Register {
     store.Table(),
   pub disclosure_rules: store.Table<Text, DisclosureRule, store.InMemory, DisclosureRuleIndexes> =
     store.Table(),
+  pub rulings: store.Table<Text, Ruling, store.InMemory, RulingIndexes> = store.Table(),
 }
 
 pub Register is store.Tables
 
 pub fn Register.is_same_as(self, before: Register) -> Bool {
   // A new table won't compile until it's listed here.
-  Register { companies, links, restrictions, disclosure_rules } = self
+  Register { companies, links, restrictions, disclosure_rules, rulings } = self
   companies.all_changes(before.companies, (_, _, _) => false)
     and links.all_changes(before.links, (_, _, _) => false)
     and restrictions.all_changes(before.restrictions, (_, _, _) => false)
     and disclosure_rules.all_changes(before.disclosure_rules, (_, _, _) => false)
+    and rulings.all_changes(before.rulings, (_, _, _) => false)
 }
 
 // Refuses a request whose `field` names a company that doesn't exist.
@@ -121,6 +130,11 @@ pub fn Register.facts_about(self, texts: [Str], day: Date) -> Facts {
 
 // Returns the codes of the companies that any of these texts mentions.
 pub fn Register.mentioned_in(self, texts: [Str]) -> Set<Text> { @companies_among(@keys_in(texts)) }
+
+// Returns the names by which these texts mention a company, sorted, and each once.
+pub fn Register.names_in(self, code: Str, texts: [Str]) -> List<Text> {
+  @names_among(code, @keys_in(texts))
+}
 
 pub data Match is Json { company: Text, name: Text, evidence: Flat<Evidence> }
 
@@ -157,7 +171,6 @@ fn Register.companies_among(self, keys: Set<Text>) -> Set<Text> {
   codes
 }
 
-// Returns those of a company's names that have one of these keys, sorted, and each once.
 fn Register.names_among(self, code: Str, keys: Set<Text>) -> List<Text> {
   company = @companies.get(code) else panic("companies are never removed")
   var found = company.names().filter(name => mentions.name_keys(name).any(key => keys.has(key)))

@@ -182,3 +182,16 @@ pub fn Bank.matched(self, id: Str) -> List<Text> {
     "{findings.text_at("matches.{i}.company")}: {findings.text_at("matches.{i}.name")}"
   })
 }
+
+pub fn ruling(decision: Str, company: Str, version: Int = 1, reason: Str = "I read it.") -> Text {
+  json.object()
+    .put("version", version)
+    .put("company", company)
+    .put("decision", decision)
+    .put("reason", reason)
+    .finish()
+}
+
+pub fn Bank.rule(self, id: Str, decision: Str, company: Str, version: Int = 1) -> Reply {
+  @compliance.post("/reviews/{id}/rulings", ruling(decision, company, version))
+}

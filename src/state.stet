@@ -85,6 +85,21 @@ pub State is saved_state.Stored {
       tx.keeps_rule("only compliance staff change the register", may_change_register)
     proved require kept_may_change_register
 
+    rulings = private_register.rulings
+    old_rulings = before.private_register.rulings
+    kept_rulings_fixed = tx.keeps_rule(
+      "a ruling is never changed or removed",
+      rulings.all_old_rows(old_rulings, _ => false),
+    )
+    proved require kept_rulings_fixed
+
+    is_signed = rulings.all_changes(old_rulings, (_, _, ruling) => {
+      ruling is not some(made) or (made.by == tx.user_id and made.at == tx.now)
+    })
+
+    kept_is_signed = tx.keeps_rule("a ruling says who made it, and when", is_signed)
+    proved require kept_is_signed
+
     is_analyst = before.roles.get(tx.user_id) is some(:analyst)
     written_by_author = notes.all_changes(before.notes, (_, old_note, new_note) => {
       has_same_text(old_note, new_note)

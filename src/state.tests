@@ -3,7 +3,7 @@
 import time
 import ./library { Edition }
 import ./periods { Period }
-import ./policy { DisclosureRule, Restriction }
+import ./policy { DisclosureRule, Restriction, Ruling }
 import ./register { Company, Link }
 
 const ongoing = Period { from: time.date(Moment.epoch()) }
@@ -16,6 +16,17 @@ const deal = Restriction {
 }
 
 const notice = DisclosureRule { text: "Not advice.", period: ongoing }
+
+const inclusion = Ruling {
+  note: "n",
+  version: 1,
+  company: "acme",
+  decision: :include,
+  reason: "It's about Acme.",
+  names: none,
+  by: "cora",
+  at: Moment.epoch(),
+}
 
 const anns_note = Note {
   author: "ann",
@@ -72,6 +83,25 @@ test "only compliance staff change the register" {
   expect refusal(bank(), user, state => state.register().restrictions.put("1", deal)) == expected
   expect refusal(bank(), user, state => state.register().disclosure_rules.put("1", notice))
     == expected
+
+  ruling = Ruling { ..inclusion, by: user }
+  expect refusal(bank(), user, state => state.register().rulings.put("1", ruling)) == expected
+}
+
+test "a ruling is never changed or removed" {
+  rule = "a ruling is never changed or removed"
+  var before = bank()
+  before.register().rulings.put("1", inclusion)
+  reset = Ruling { ..inclusion, decision: :reset }
+  expect refusal(before, "cora", state => state.register().rulings.put("2", reset)) is none
+  expect refusal(before, "cora", state => state.register().rulings.put("1", reset)) == rule
+  expect refusal(before, "cora", state => state.register().rulings.remove("1")) == rule
+}
+
+test "a ruling says who made it, and when" {
+  forged = each(Ruling { ..inclusion, by: "carl" }, Ruling { ..inclusion, at: Moment.epoch() - 1h })
+  expect refusal(bank(), "cora", state => state.register().rulings.put("1", forged))
+    == "a ruling says who made it, and when"
 }
 
 test "only the analyst who wrote a note changes its text" {
