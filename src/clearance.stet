@@ -8,7 +8,7 @@ import ./terms { Code, Regions }
 // What the register says that may bear on one note.
 pub data Facts {
   day: Date,
-  mentioned: Set<Text>,  // by company code
+  mentioned: Set<Text>,  // the codes of the companies that count, after rulings
   holdings: Holdings,
   restrictions: List<(Text, Restriction)>,  // with their ids
   rules: List<DisclosureRule>,

@@ -54,3 +54,8 @@ pub data Ruling {
 } where (names is not none) == (decision is :exclude), "just an exclusion has names"
 
 pub Ruling is Json
+
+// Whether this is an exclusion that covers the version, and all of the names that were found.
+pub fn Ruling.covers(self, version: Int, found: [Text]) -> Bool {
+  @version == version and @names is some(covered) and found.all(name => covered.has(name))
+}

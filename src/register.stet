@@ -1,6 +1,6 @@
 // The register is what compliance staff keep. Even its list of companies is only for them, since a
 // new entry may hint at a deal.
-part gathering, meaning, proofs/register
+part counting, gathering, meaning, proofs/register
 
 import error
 import format { Flat }
@@ -112,9 +112,9 @@ pub fn Register.check_company(self, field: Str, code: Str) {
   }
 }
 
-// Gathers what may bear on a note with these texts.
-pub fn Register.facts_about(self, texts: [Str], day: Date) -> Facts {
-  claim identical(result.mentioned, @mentioned_in(texts))
+// Gathers what may bear on this version of a note, which has these texts.
+pub fn Register.facts_about(self, note: Text, version: Int, texts: [Str], day: Date) -> Facts {
+  claim identical(result.mentioned, @counted_in(note, version, texts))
   claim every region: Code {
     result.holds(region) == @holds(result.mentioned, day, region)
   }
@@ -125,7 +125,7 @@ pub fn Register.facts_about(self, texts: [Str], day: Date) -> Facts {
     }
   }
 
-  @facts_for(@mentioned_in(texts), day)
+  @facts_for(@counted_in(note, version, texts), day)
 }
 
 // Returns the codes of the companies that any of these texts mentions.

@@ -307,7 +307,7 @@ fn World.known_as(self, written: Nickname) -> List<Firm> {
 
 fn World.expect_agrees(self, register: Register, texts: [Str], mentioned: [Firm]) {
   for day in 1..=3 {
-    facts = register.facts_about(texts, march(day))
+    facts = register.facts_about("note", 1, texts, march(day))
     expect facts.mentioned == Set.of(mentioned.map(firm => "{firm}"))
     findings = facts.findings()
     for region in [Area.uk, Area.us] {

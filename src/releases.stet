@@ -31,7 +31,7 @@ fn release_note(edit state: State, id: Text, wanted: Release, by: Str, now: Mome
       and latest.version == wanted.version
       and every region in wanted.regions {
         latest.pending.has(region)
-          and (old state).facts_about(latest, now).findings().verdict(region) is :cleared(_)
+          and (old state).facts_about(id, latest, now).findings().verdict(region) is :cleared(_)
       })
 
   // The words stay those of the version that was named, and its other regions stay pending.
@@ -63,7 +63,7 @@ fn release_note(edit state: State, id: Text, wanted: Release, by: Str, now: Mome
     every region in wanted.regions {
       state.editions.row((id, region)) is some(edition)
         and state.notes.row(id) is some(saved)
-        and state.discloses_all(saved, region, edition)
+        and state.discloses_all(id, saved, region, edition)
     }
   }
 
@@ -76,7 +76,7 @@ fn release_note(edit state: State, id: Text, wanted: Release, by: Str, now: Mome
     fail error.conflict("the note isn't pending in every one of those regions", code: "not_pending")
   }
 
-  findings = state.facts_about(note, now).findings()
+  findings = state.facts_about(id, note, now).findings()
   add_editions(edit state.editions, id, wanted.regions, findings, by, now)
   note.pending.retain(region => not wanted.regions.has(region))
   note.released.extend(wanted.regions)

@@ -41,23 +41,25 @@ fn show(_: Reviewer, request: Request, id: Str) -> Review {
   accounts = database.members()
   database.read(request, state => {
     note = error.found(state.notes.get(id))
-    clearance = clearance_of(state, note, now)
+    clearance = clearance_of(state, id, note, now)
     author = accounts.get(note.author) else panic("accounts are never removed")
     Review { note: Flat(note.view(id)), author: author.name, clearance }
   })
 }
 
 // A supervisor is shown what a release would decide, and of a held edition, just that it's held.
-fn clearance_of(state: State, note: Note, now: Moment) -> List<PendingEdition> {
+fn clearance_of(state: State, id: Text, note: Note, now: Moment) -> List<PendingEdition> {
   claim result.size == note.pending.size
   claim every i, region in note.pending {
-    result[i].region == region and match state.facts_about(note, now).findings().verdict(region) {
-      :held => result[i] == PendingEdition { region, status: :held }
-      :cleared(disclosures) => result[i].status is :cleared and result[i].disclosures == disclosures
-    }
+    result[i].region == region
+      and match state.facts_about(id, note, now).findings().verdict(region) {
+        :held => result[i] == PendingEdition { region, status: :held }
+        :cleared(disclosures) =>
+          result[i].status is :cleared and result[i].disclosures == disclosures
+      }
   }
 
-  findings = state.facts_about(note, now).findings()
+  findings = state.facts_about(id, note, now).findings()
   note.pending.map(region => match findings.verdict(region) {
     :held => PendingEdition { region, status: :held }
     :cleared(disclosures) => PendingEdition { region, status: :cleared, disclosures }
@@ -74,7 +76,7 @@ fn explain(_: Compliance, request: Request, id: Str) -> Explanation {
   now = Clock.now()
   database.read(request, state => {
     note = error.found(state.notes.get(id))
-    facts = state.facts_about(note, now)
+    facts = state.facts_about(id, note, now)
     holding = facts.findings().holding(note.pending)
     Explanation {
       mentions: facts.mentioned.keys().sorted(),

@@ -1,5 +1,5 @@
 import server/scenarios { kill, start, wait }
-import ./scenes { added, ruling, with_bp_and_tesco }
+import ./scenes { Bank, added, deal, draft, link, ruling, with_bp_and_tesco }
 
 with scenarios
 
@@ -113,5 +113,138 @@ test "refusals come in order, and save nothing" {
     }
 
     expect bank.compliance.get("/rulings").json_at("items") == "[]"
+  })
+}
+
+fn Bank.revise(self, id: Str, body: Str) {
+  expect @analyst.put("/notes/{id}", draft("Morning note", body)).status() == 200
+}
+
+fn Bank.uk_disclosures(self, id: Str) -> Text {
+  @uk_client.get("/editions/{id}").json_at("disclosures")
+}
+
+// What the analyst sees of a note, and the queue.
+fn Bank.outside_view(self, id: Str) -> List<Text> {
+  [@analyst.get("/notes/{id}").body, @analyst.get("/notes").body, @supervisor.get("/reviews").body]
+}
+
+test "an exclusion lifts a false hold and its disclosure, from that note alone" {
+  with_bp_and_tesco(bank => {
+    _ = bank.record("/restrictions", deal("bp"))
+    body = "Tesco gains 20bp, then 50 BP."
+    id = bank.submit(body)
+    wait(1s)
+    second = bank.submit(body)
+    expect bank.held_regions(id) == ["uk", "us"]
+    (matches, outside_view) = (bank.findings(id).json_at("matches"), bank.outside_view(id))
+
+    wait(1s)
+    made = bank.rule(id, "exclude", "bp")
+    expect made.status() == 201
+      and made.text_at("by") == "cora"
+      and made.json_at("names") == `["BP"]`
+    expect bank.findings(id).body
+      == `{"mentions":["tesco"],"restrictions":[],"matches":` + matches + "}"
+    expect bank.outside_view(id) == outside_view
+
+    expect bank.release(id, ["uk", "us"]).status() == 200
+    expect bank.uk_disclosures(id) == `["We own Tesco."]`
+    expect bank.held_regions(second) == ["uk", "us"]
+  })
+}
+
+test "an exclusion ends with a revision or a reset" {
+  with_bp_and_tesco(bank => {
+    _ = bank.record("/restrictions", deal("bp"))
+    id = bank.submit("Up 20bp.")
+    expect bank.rule(id, "exclude", "bp").status() == 201
+    bank.revise(id, "Up 20bp.")
+    expect bank.held_regions(id) == ["uk", "us"]
+    expect refusal(bank.rule(id, "exclude", "bp", version: 1)) == "409 wrong_version"
+
+    expect bank.rule(id, "exclude", "bp", version: 2).status() == 201
+    expect bank.held_regions(id) == []
+    expect bank.rule(id, "reset", "bp", version: 2).status() == 201
+    expect refusal(bank.release(id, ["uk"], version: 2)) == "409 held"
+  })
+}
+
+test "an inclusion holds a note that doesn't name the company, through revisions and restarts" {
+  with_bp_and_tesco(bank => {
+    restriction = bank.record("/restrictions", deal("tesco"))
+    id = bank.submit("Britain's largest grocer will be bid for.")
+    expect bank.supervisor.get("/reviews/{id}").json_at("clearance.0.disclosures") == "[]"
+    expect refusal(bank.rule(id, "exclude", "tesco")) == "409 not_mentioned"
+
+    expect bank.rule(id, "include", "tesco").status() == 201
+    expect bank.findings(id).json_at("mentions") == `["tesco"]` and bank.matched(id) == []
+    expect refusal(bank.rule(id, "exclude", "tesco")) == "409 not_mentioned"
+    expect bank.held_regions(id) == ["uk", "us"]
+    bank.revise(id, "Britain's largest grocer, will be bid for.")
+    expect bank.held_regions(id) == ["uk", "us"]
+    restart()
+    expect refusal(bank.release(id, ["uk"], version: 2)) == "409 held"
+
+    expect bank.compliance.delete(restriction).status() == 204
+    expect bank.release(id, ["uk"], version: 2).status() == 200
+    expect bank.uk_disclosures(id) == `["We own Tesco."]`
+
+    named = bank.submit("Buy Tesco.")
+    expect bank.rule(named, "include", "tesco").status() == 201
+    expect bank.release(named, ["uk"]).status() == 200
+    expect bank.uk_disclosures(named) == `["We own Tesco."]`
+  })
+}
+
+test "a deal reaches a subsidiary that counts, even if the deal's own company is excluded" {
+  with_bp_and_tesco(bank => {
+    bank.save_company("castrol", "Castrol Ltd")
+    _ = bank.record("/links", link("bp", "castrol", "60"))
+    _ = bank.record("/restrictions", deal("bp"))
+    named = bank.submit("Castrol gains 20bp.")
+    expect bank.rule(named, "exclude", "bp").status() == 201
+    expect bank.held_regions(named) == ["uk", "us"]
+
+    unnamed = bank.submit("A lubricant maker gains.")
+    expect bank.held_regions(unnamed) == []
+    expect bank.rule(unnamed, "include", "castrol").status() == 201
+    expect bank.held_regions(unnamed) == ["uk", "us"]
+  })
+}
+
+test "an exclusion covers only the names that were found, exactly as they were written" {
+  with_bp_and_tesco(bank => {
+    _ = bank.record("/restrictions", deal("bp"))
+    id = bank.submit("Aral gains 20bp.")
+    expect bank.rule(id, "exclude", "bp").status() == 201
+    expect bank.held_regions(id) == []
+    bank.save_company("bp", "Bp plc")
+    expect bank.held_regions(id) == ["uk", "us"]
+    bank.save_company("bp", "BP plc", ["Amoco"])
+    expect bank.held_regions(id) == []
+
+    bank.save_company("bp", "BP plc", ["Aral"])
+    expect bank.held_regions(id) == ["uk", "us"]
+    expect bank.matched(id) == ["bp: Aral", "bp: BP"]
+    expect bank.rule(id, "exclude", "bp").json_at("names") == `["Aral","BP"]`
+    expect bank.held_regions(id) == []
+    bank.save_company("bp", "BP plc")
+    expect bank.held_regions(id) == []
+  })
+}
+
+test "a ruling affects only the regions that are pending" {
+  with_bp_and_tesco(bank => {
+    id = bank.submit("Tesco gains 20bp.")
+    expect bank.release(id, ["uk"]).status() == 200
+    expect bank.uk_disclosures(id) == `["We advise BP.","We own Tesco."]`
+    uk_edition = bank.uk_client.get("/editions/{id}").body
+
+    expect bank.rule(id, "exclude", "bp").status() == 201
+    expect bank.release(id, ["us"]).status() == 200
+    expect bank.us_client.get("/editions/{id}").json_at("disclosures") == `["We own Tesco."]`
+    expect bank.uk_client.get("/editions/{id}").body == uk_edition
+    expect refusal(bank.rule(id, "reset", "bp")) == "409 not_pending"
   })
 }

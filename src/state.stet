@@ -45,8 +45,8 @@ pub fn State.check_regions(self, field: Str, codes: [Code]) {
 // These three are the only ways to the register, and package.stet says who may use each.
 pub fn State.register(self) -> edit Register { @private_register }
 
-pub fn State.facts_about(self, note: Note, now: Moment) -> Facts {
-  @private_register.facts_about([note.title, note.body], periods.london_day(now))
+pub fn State.facts_about(self, id: Text, note: Note, now: Moment) -> Facts {
+  @private_register.facts_about(id, note.version, [note.title, note.body], periods.london_day(now))
 }
 
 pub fn State.matches_in(self, note: Note) -> List<Match> {
@@ -156,8 +156,8 @@ pub State is saved_state.Stored {
       tx.keeps_rule("an edition is cleared as it's released, and has its disclosures", is_cleared)
     proved require kept_is_cleared
 
-    // That guard shares its code with the route. This shares only the search for names and
-    // the calendar.
+    // That guard shares its code with the route. This shares only the calendar, and
+    // the choice of the companies that count.
     if not tx.skips_proof {
       proved require after.adds_only_allowed_editions(before, tx.user_id, tx.now)
     }
@@ -174,7 +174,9 @@ pub spec fn State.adds_only_allowed_editions(self, before: State, by: Str, now: 
       edition.released_by == by
         and edition.released_at == now
         and @notes.row(key.0) is some(note)
-        and may_go_out(@private_register, note.title, note.body, key.1, edition)
+        and may_go_out(
+          @private_register, key.0, note.version, note.title, note.body, key.1, edition,
+        )
     }
   }
 }
@@ -183,13 +185,15 @@ pub spec fn State.adds_only_allowed_editions(self, before: State, by: Str, now: 
 // required.
 spec fn may_go_out(
   register: Register,
+  id: Text,
+  version: Int,
   title: Str,
   body: Str,
   region: Code,
   edition: Edition,
 ) -> Bool {
   opaque
-  if register.mentioned_in([title, body]) returns mentioned {
+  if register.counted_in(id, version, [title, body]) returns mentioned {
     if periods.london_day(edition.released_at) returns day {
       not register.holds(mentioned, day, region)
         and every text in edition.disclosures { register.requires(mentioned, day, text, region) }
@@ -199,8 +203,14 @@ spec fn may_go_out(
 
 // Whether the edition has each disclosure that's required exactly once. This isn't part of
 // `may_go_out`, because no `proved require` in `rules` is proved if it compares wordings.
-pub spec fn State.discloses_all(self, note: Note, region: Code, edition: Edition) -> Bool {
-  if @private_register.mentioned_in([note.title, note.body]) returns mentioned {
+pub spec fn State.discloses_all(
+  self,
+  id: Text,
+  note: Note,
+  region: Code,
+  edition: Edition,
+) -> Bool {
+  if @private_register.counted_in(id, note.version, [note.title, note.body]) returns mentioned {
     if periods.london_day(edition.released_at) returns day {
       every text: Text {
         if @private_register.requires(mentioned, day, text, region) {
@@ -221,7 +231,7 @@ fn State.has_cleared_new_editions(self, before: State, id: Str, note: Note, now:
   // An analyst's change ends here, without a look at the register.
   if @editions.count_under(id) == before.editions.count_under(id) { return true }
 
-  findings = @facts_about(note, now).findings()
+  findings = @facts_about(id, note, now).findings()
   @editions.all().under(id).to_list().all(((key, edition)) => {
     before.editions.has(key) or findings.verdict(key.1) == :cleared(edition.disclosures)
   })

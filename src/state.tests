@@ -189,3 +189,14 @@ test "an edition is cleared as it's released, and has its disclosures" {
   before.register().restrictions.put("1", deal)
   expect refusal(before, "sue", state => release(edit state, "uk", [notice.text])) == rule
 }
+
+test "an edition isn't released while a company that's only included is restricted" {
+  var before = bank()
+  before.register().companies.put("acme", Company { name: "Apex" })
+  before.register().restrictions.put("1", deal)
+  expect refusal(before, "sue", state => release(edit state, "uk")) is none
+
+  before.register().rulings.put("1", inclusion)
+  expect refusal(before, "sue", state => release(edit state, "uk"))
+    == "an edition is cleared as it's released, and has its disclosures"
+}
