@@ -147,7 +147,9 @@ fn set_up_team(name: Str) -> Customer {
   _ = bank.record("/disclosure-rules", disclosure("We own some.", parent, 50))
   expect bank.release(bank.submit("Hold {child}."), [name]).status() == 200
   _ = bank.record("/restrictions", quiet_period(parent, [name]))
-  expect bank.release(bank.submit("Buy {child}."), [name]).status() == 409
+  held = bank.submit("Buy {child}.")
+  expect bank.release(held, [name]).status() == 409
+  expect bank.rule(held, "include", parent).status() == 201
   Customer { people: [bank.admin, bank.compliance, bank.supervisor, bank.analyst, client] }
 }
 

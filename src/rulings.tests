@@ -1,3 +1,5 @@
+import json
+import tasks
 import server/scenarios { kill, start, wait }
 import ./scenes { Bank, added, deal, draft, link, ruling, with_bp_and_tesco }
 
@@ -246,5 +248,128 @@ test "a ruling affects only the regions that are pending" {
     expect bank.us_client.get("/editions/{id}").json_at("disclosures") == `["We own Tesco."]`
     expect bank.uk_client.get("/editions/{id}").body == uk_edition
     expect refusal(bank.rule(id, "reset", "bp")) == "409 not_pending"
+  })
+}
+
+test "when an inclusion races a release, exactly one succeeds" {
+  with_bp_and_tesco(bank => {
+    _ = bank.record("/restrictions", deal("tesco"))
+    id = bank.submit("Buy the grocer.")
+    replies = simulate(only: [], () => tasks.map_index(2, i => {
+      if i == 0 { bank.rule(id, "include", "tesco") } else { bank.release(id, ["uk", "us"]) }
+    }))
+
+    if replies[0].status() == 201 {
+      expect refusal(replies[1]) == "409 held"
+    } else {
+      expect refusal(replies[0]) == "409 not_pending" and replies[1].status() == 200
+    }
+  })
+}
+
+test "an exclusion that races a revision never frees the new words" {
+  with_bp_and_tesco(bank => {
+    _ = bank.record("/restrictions", deal("bp"))
+    id = bank.submit("Up 20bp.")
+    replies = simulate(only: [], () => tasks.map_index(3, i => match i {
+      0 => bank.analyst.put("/notes/{id}", draft("Morning note", "Buy BP."))
+      1 => bank.release(id, ["uk"], version: 2)
+      else => bank.rule(id, "exclude", "bp")
+    }))
+
+    expect replies[0].status() == 200 and replies[1].status() == 409
+    expect bank.held_regions(id) == ["uk", "us"]
+  })
+}
+
+test "whatever fails, an acknowledged ruling is kept, and a ruling has effect just if it's listed" {
+  set_time_limit(5m)
+  with_bp_and_tesco(bank => {
+    _ = bank.record("/restrictions", deal("bp"))
+    id = bank.submit("Up 20bp.")
+    made = simulate(() => bank.rule(id, "exclude", "bp"))
+
+    is_listed = bank.compliance.get("/rulings").int_at("items.size") > 0
+    if made.end is :status(201) { expect is_listed }
+    expect bank.held_regions(id).is_empty() == is_listed
+  })
+}
+
+// The rest of this file follows drawn histories of two notes with a model. That keeps no rulings or
+// versions, only where each company stands in each note.
+type Firm = bp | tesco
+type Nickname = north | south | west
+type Nicknames = List<Nickname> where it.size <= 3
+type Which = Int where 0 <= it <= 1
+type Step = rule(Which, Firm, Decision) | revise(Which, Nicknames) | rename(Firm, Nicknames)
+type History = List<Step> where it.size <= 20
+type Standing = included | excluded(List<Nickname>)
+
+type Model {
+  written: List<List<Nickname>> = [[:north, :south], [:north, :south]],
+  aliases: List<List<Nickname>> = [[:north], [:north, :south]],
+  standings: Map<(Int, Int), Standing> = Map(),  // by note and firm
+}
+
+fn Model.found(self, note: Which, firm: Firm) -> List<Nickname> {
+  @aliases[Int(firm)].filter(alias => @written[note].has(alias))
+}
+
+fn Model.counts(self, note: Which, firm: Firm) -> Bool {
+  match @standings.get((note, Int(firm))) {
+    none => not @found(note, firm).is_empty()
+    some(:included) => true
+    some(:excluded(names)) => @found(note, firm).any(name => not names.has(name))
+  }
+}
+
+// Returns false if the step is refused.
+fn Model.follow(edit self, step: Step) -> Bool {
+  match step {
+    :rule(note, firm, :include) => @standings[(note, Int(firm))] = :included
+    :rule(note, firm, :exclude) => {
+      if @found(note, firm).is_empty() { return false }
+      @standings[(note, Int(firm))] = :excluded(@found(note, firm))
+    }
+    :rule(note, firm, :reset) => _ = @standings.swap_remove((note, Int(firm)))
+    :revise(note, names) => {
+      @written[note] = names
+      @standings.retain((key, standing) => key.0 != note or standing is :included)
+    }
+    :rename(firm, names) => @aliases[Int(firm)] = names
+  }
+
+  true
+}
+
+fn Bank.rename(self, firm: Firm, aliases: [Nickname]) {
+  @save_company(firm.name, firm.name, aliases.map(alias => "{alias}"))
+}
+
+test "whatever is ruled, revised or renamed, the right companies count" (history: History) {
+  set_time_limit(5m)
+  with_bp_and_tesco(bank => {
+    _ = bank.record("/restrictions", deal("bp"))
+    var model = Model {}
+    for firm in Firm.all { bank.rename(firm, model.aliases[Int(firm)]) }
+    ids = model.written.map(names => bank.submit("Buy {names}."))
+    for step in history {
+      is_allowed = model.follow(step)
+      match step {
+        :rule(note, firm, decision) => {
+          version = bank.compliance.get("/reviews/{ids[note]}").int_at("version")
+          expect bank.rule(ids[note], decision.name, firm.name, version).status()
+            == if is_allowed { 201 } else { 409 }
+        }
+        :revise(note, names) => bank.revise(ids[note], "Buy {names}.")
+        :rename(firm, names) => bank.rename(firm, names)
+      }
+
+      for note in 0..=1 {
+        counted = Firm.all.filter(firm => model.counts(note, firm)).map(firm => "{firm}")
+        expect bank.findings(ids[note]).json_at("mentions") == json.encode(counted)
+        expect bank.held_regions(ids[note]).is_empty() == not counted.has("bp")
+      }
+    }
   })
 }

@@ -106,3 +106,39 @@ test "analysts and clients can't tell that a deal has lapsed" {
     bank.carry_on(id)
   })
 }
+
+test "analysts, clients and administrators can't tell that a ruling has held or freed a note" {
+  set_time_limit(10m)
+  (decision, company) = each(("include", "dune"), ("exclude", "bolt"))
+  two_worlds.run(with_server, worlds => {
+    bank = open_bank()
+    id = bank.cover_bolt()
+    bank.add_companies(["dune"])
+    _ = bank.record("/restrictions", deal(company))
+    _ = worlds.secretly(
+      owner: bank.compliance,
+      outsiders: [bank.analyst, bank.uk_client, bank.admin],
+      () => bank.rule(id, decision, company),
+    )
+
+    bank.carry_on(id)
+  })
+}
+
+test "a supervisor can't tell a ruling from a quiet period" {
+  set_time_limit(5m)
+  two_worlds.run(with_server, worlds => {
+    bank = open_bank()
+    bank.add_companies(["bolt", "dune"])
+    id = bank.submit("Buy Bolt.")
+    _ = bank.record("/restrictions", deal("dune"))
+    _ = worlds.secretly_either(
+      owner: bank.compliance,
+      outsiders: [bank.supervisor],
+      () => bank.rule(id, "include", "dune"),
+      () => bank.compliance.post("/restrictions", quiet_period("bolt")),
+    )
+
+    expect bank.release(id, ["uk"]).status() == 409
+  })
+}
