@@ -129,14 +129,15 @@ test "a supervisor can't tell a ruling from a quiet period" {
   set_time_limit(5m)
   two_worlds.run(with_server, worlds => {
     bank = open_bank()
-    bank.add_companies(["bolt", "dune"])
-    id = bank.submit("Buy Bolt.")
+    _ = bank.cover_bolt()
+    bank.add_companies(["crux", "dune"])
+    id = bank.submit("Buy Crux.")
     _ = bank.record("/restrictions", deal("dune"))
     _ = worlds.secretly_either(
       owner: bank.compliance,
       outsiders: [bank.supervisor],
       () => bank.rule(id, "include", "dune"),
-      () => bank.compliance.post("/restrictions", quiet_period("bolt")),
+      () => bank.compliance.post("/restrictions", quiet_period("crux")),
     )
 
     expect bank.release(id, ["uk"]).status() == 409
