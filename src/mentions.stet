@@ -15,7 +15,10 @@ pub data Span { start: Int, end: Int }
 // A text's words as they're compared, and where each one was typed.
 pub data Reading { words: List<Text> = [], spans: List<Span> = [] }
 
-pub fn has_words(name: Str) -> Bool { not reading_of(name, :skipped).words.is_empty() }
+pub fn has_words(name: Str) -> Bool { not words(name, :skipped).is_empty() }
+
+// If this is written out in `has_words`, two rules in `State.rules` lose their proofs.
+fn words(text: Str, signs: Signs) -> List<Text> { reading_of(text, signs).words }
 
 // Unlike `has_words`, this is false for a lone "&".
 pub fn has_letter_or_digit(text: Str) -> Bool {
