@@ -2,6 +2,39 @@
 // read every row and no index, and never run.
 part of register
 
+// Whether `company` counts for this version of a note, which has these texts.
+spec fn Register.counts(self, note: Text, version: Int, texts: [Str], company: Text) -> Bool {
+  opaque
+  @is_included(note, company)
+    or (@mentioned_in(texts).has(company) and not @is_excluded(note, version, texts, company))
+}
+
+spec fn Register.is_included(self, note: Text, company: Text) -> Bool {
+  any entry in @rulings.entries() {
+    @is_latest(entry, note, company) and entry.1.decision is :include
+  }
+}
+
+spec fn Register.is_excluded(self, note: Text, version: Int, texts: [Str], company: Text) -> Bool {
+  any entry in @rulings.entries() {
+    @is_latest(entry, note, company) and excludes(entry.1, version, @names_in(company, texts))
+  }
+}
+
+spec fn excludes(ruling: Ruling, version: Int, found: [Text]) -> Bool {
+  ruling.decision is :exclude
+    and ruling.version == version
+    and ruling.names is some(covered)
+    and every name in found { covered.has(name) }
+}
+
+// Whether this is a ruling on that note and company, and none of the others has a later id.
+spec fn Register.is_latest(self, entry: (Text, Ruling), note: Text, company: Text) -> Bool {
+  entry.1.note == note and entry.1.company == company and every (id, other) in @rulings.entries() {
+    if other.note == note and other.company == company { id <= entry.0 }
+  }
+}
+
 // Whether a restriction holds the note in `region`.
 pub spec fn Register.holds(self, mentioned: Set<Text>, day: Date, region: Code) -> Bool {
   any (_, restriction) in @restrictions.entries() {
@@ -63,7 +96,7 @@ spec fn Link.share(self, owner: Text, company: Text) -> Int {
   if @owner == owner and @company == company { @percent.units } else { 0 }
 }
 
-// The definitions above could be wrong, so the two claims below put the harms in terms of rows.
+// The definitions above could be wrong, so the claims below put the harms in terms of rows.
 //
 // No note gets out on a company that's one or two links below a deal's, if each link gives control.
 pub proof fn deal_holds_subsidiaries(
@@ -115,5 +148,42 @@ pub proof fn unrelated_note_is_free(
 
   prove every company in mentioned {
     every owner: Text { register.stake(owner, company, day) == 0 }
+  }
+}
+
+// A company that's found is never dropped without an exclusion on the record to answer for it.
+pub proof fn found_company_counts(
+  register: Register,
+  note: Text,
+  version: Int,
+  texts: [Str],
+  company: Text,
+) {
+  require register.mentioned_in(texts).has(company)
+  claim if register.counted_in(note, version, texts) returns counted {
+    counted.has(company) or any (_, ruling) in register.rulings.entries() {
+      ruling.decision is :exclude
+        and (ruling.note == note and ruling.version == version and ruling.company == company)
+        and ruling.names is some(covered)
+        and every name in register.names_in(company, texts) { covered.has(name) }
+    }
+  }
+}
+
+// No new version or new words get an included company out of a note. Only a later ruling can.
+pub proof fn included_company_counts(
+  register: Register,
+  id: Text,
+  inclusion: Ruling,
+  version: Int,
+  texts: [Str],
+) {
+  require register.rulings.entries().has((id, inclusion)) and inclusion.decision is :include
+  require every (other_id, other) in register.rulings.entries() {
+    other_id <= id or other.note != inclusion.note or other.company != inclusion.company
+  }
+
+  claim if register.counted_in(inclusion.note, version, texts) returns counted {
+    counted.has(inclusion.company)
   }
 }

@@ -29,6 +29,28 @@ fn add(officer: Compliance, request: Request, id: Str, new: NewRuling) -> Respon
 }
 
 fn ruling_from(state: State, id: Text, new: NewRuling, by: Str, now: Moment) -> Ruling {
+  claim succeeds
+    == (state.notes.row(id) is some(latest)
+      and state.register().companies.has(new.company)
+      and latest.version == new.version
+      and not latest.pending.is_empty()
+      and (new.decision is not :exclude
+        or not state.register().names_in(new.company, [latest.title, latest.body]).is_empty()))
+
+  claim if succeeds {
+    result.note == id
+      and result.version == new.version
+      and result.company == new.company
+      and result.decision == new.decision
+      and result.reason == new.reason
+  }
+
+  // An exclusion covers just the names that are found at this moment.
+  claim if succeeds and new.decision is :exclude {
+    state.notes.row(id) is some(latest)
+      and result.names == state.register().names_in(new.company, [latest.title, latest.body])
+  }
+
   NewRuling { version, company, decision, reason } = new
   note = error.found(state.notes.get(id))
   state.register().check_company("company", company)
