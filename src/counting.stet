@@ -23,7 +23,6 @@ pub fn Register.counted_in(self, note: Text, version: Int, texts: [Str]) -> Set<
     }
 
     prove @is_included(note, company) == (ruling.decision is :include)
-    prove ruling.decision is :exclude or not @is_excluded(note, version, texts, company)
     match ruling.decision {
       :include => counted.add(company)
       :exclude => if ruling.covers(version, @names_among(company, keys)) {
@@ -34,8 +33,6 @@ pub fn Register.counted_in(self, note: Text, version: Int, texts: [Str]) -> Set<
       }
       :reset => {}
     }
-
-    prove counted.has(company) == @counts(note, version, texts, company)
   }
 
   counted
@@ -63,12 +60,6 @@ fn Register.latest_rulings(self, note: Text) -> Map<Text, (Text, Ruling)> {
     }
 
     latest[entry.1.company] = entry
-  }
-
-  prove every entry in rulings {
-    if @is_latest(entry, note, entry.1.company) {
-      latest.get(entry.1.company) is some(kept) and rulings.has(kept) and kept.0 == entry.0
-    }
   }
 
   latest

@@ -80,6 +80,7 @@ fn runs_in(all_words: [Text], begins_a_key: fn(Str) -> Bool) -> Set<Text> {
 
   var candidates = Set<Text>(), dead_ends = Set<Text>()
   for first in 0..all_words.size {
+    // This gives the first claim, and the other two give the second.
     invariant every key: Text {
       if candidates.has(key) { is_run(all_words, key) }
     }
