@@ -43,6 +43,34 @@ fn longest_note() -> Text {
   body.pad_end(longest_body, '.')
 }
 
+// Rules on every company. Each exclusion searches the whole note, so there are only a few of those,
+// and every disclosure is still required.
+fn rule_on_all(compliance: web.Client, id: Str) {
+  _ = tasks.map_index(company_count, max_tasks: 32, n => {
+    decision = if n < company_count / 4 {
+      "reset"
+    } else if n % 250 == 0 {
+      "exclude"
+    } else {
+      "include"
+    }
+
+    ruling = json.object().put("version", 1).put("company", "c{n}").put("decision", decision)
+    _ = send(compliance, "POST", "/reviews/{id}/rulings", ruling.put("reason", "x".repeat(300)))
+  })
+
+  findings = compliance.get("/reviews/{id}/findings").json()
+  named = company_count * 3 / 4
+  if findings.at("mentions").decode<List<Text>>().size != named - named / 250 {
+    panic("the wrong companies count")
+  }
+
+  // Each is found by its full name and its short one.
+  if findings.at("matches").decode<List<json.RawJson>>().size != named * 2 {
+    panic("the matches are wrong")
+  }
+}
+
 fn main() {
   var server = start()
   admin = log_in("root")
@@ -81,12 +109,20 @@ fn main() {
   )
   Console.print("review: {reviewed - began}, release: {Clock.monotonic() - reviewed}")
 
+  again = json.object().put("title", "Everything again").put("body", longest_note())
+  ruled_id = send(analyst, "POST", "/notes", again).at("id").text()
+  rule_on_all(compliance, ruled_id)
+  to_cleared = json.object().put("version", 1).texts("regions", cleared)
+  _ = send(supervisor, "POST", "/reviews/{ruled_id}/release", to_cleared)
+
   _ = exec.stop(server, :kill, 0s)
   server = start()
-  edition = client.get("/editions/{id}").json()
-  if edition.at("body").text() != longest_note() { panic("the body is lost") }
-  if edition.at("disclosures").decode<List<Text>>().size != rule_count / 10 {
-    panic("the disclosures are wrong")
+  for released in [id, ruled_id] {
+    edition = client.get("/editions/{released}").json()
+    if edition.at("body").text() != longest_note() { panic("the body is lost") }
+    if edition.at("disclosures").decode<List<Text>>().size != rule_count / 10 {
+      panic("the disclosures are wrong")
+    }
   }
 
   if exec.stop(server, :term, 10s) is not :exited(0) { panic("the server didn't stop cleanly") }

@@ -6,8 +6,7 @@
 // journal that it wrote.
 import exec
 import io
-import web
-import ./support/service { log_in, send, start }
+import ./support/service { log_in, start, status_of }
 
 const old_files = embed "support/old-data/"
 const note = "ab6bff697f5bbd471b6abe5b99d90d06"
@@ -15,11 +14,6 @@ const note = "ab6bff697f5bbd471b6abe5b99d90d06"
 // This is that build's reply to a client in uk.
 const uk_edition = `{"id":"ab6bff697f5bbd471b6abe5b99d90d06","region":"uk","title":"Grocers",`
   + `"body":"Buy Tesco.","disclosures":["Not advice."],"released_at":"2027-01-07T22:46:26.857Z"}`
-
-fn status_of(client: web.Client, method: Str, path: Url, body: Str = `{}`) -> Int {
-  client.send(path, web.Request { method, body: :json(body) }).status()
-    else panic("there was no reply")
-}
 
 fn check_uk_edition() {
   if log_in("ursula").get("/editions/{note}").text() != uk_edition { panic("uk has changed") }

@@ -27,6 +27,11 @@ pub fn send(client: web.Client, method: Str, path: Url, take body: json.Writer) 
   client.request(path, web.Request { method, body: :json(text) }).json()
 }
 
+pub fn status_of(client: web.Client, method: Str, path: Url, body: Str = `{}`) -> Int {
+  client.send(path, web.Request { method, body: :json(body) }).status()
+    else panic("there was no reply")
+}
+
 fn credentials(name: Str) -> json.Writer {
   json.object().put("name", name).put("password", "{name} password")
 }

@@ -1,0 +1,45 @@
+// Runs the built server on data from the last build that had no rulings.
+//
+// That build saved "BP p.l.c." and "Tesco PLC", with a disclosure rule for each. It then released
+// "Tesco gains 20bp." in uk, with us still pending. support/before-rulings/ has the journal that it
+// wrote.
+import exec
+import io
+import ./support/service { log_in, start, status_of }
+
+const old_files = embed "support/before-rulings/"
+const note = "7690839ef2519c97b617d44a8aed5c50"
+
+// This is that build's reply to a client in uk.
+const uk_edition = `{"id":"7690839ef2519c97b617d44a8aed5c50","region":"uk","title":"Note",`
+  + `"body":"Tesco gains 20bp.","disclosures":["We advise BP.","We own Tesco."],`
+  + `"released_at":"2027-01-07T23:58:07.076Z"}`
+
+fn exclude_bp() -> Int {
+  ruling = `{"version":1,"company":"bp","decision":"exclude","reason":"Basis points."}`
+  status_of(log_in("cora"), "POST", "/reviews/{note}/rulings", ruling)
+}
+
+fn main() {
+  io.make_folders("data")
+  for (name, contents) in old_files { io.save("data/{name}", contents) }
+
+  var server = start()
+  if exclude_bp() != 201 { panic("the exclusion was refused") }
+
+  _ = exec.stop(server, :kill, 0s)
+  server = start()
+  to_us = `{"version":1,"regions":["us"]}`
+  if status_of(log_in("sue"), "POST", "/reviews/{note}/release", to_us) != 200 {
+    panic("us wasn't released")
+  }
+
+  us_edition = log_in("sam").get("/editions/{note}").json()
+  if us_edition.at("disclosures").decode<List<Text>>() != ["We own Tesco."] {
+    panic("us has the wrong disclosures")
+  }
+
+  if log_in("ursula").get("/editions/{note}").text() != uk_edition { panic("uk has changed") }
+  if exclude_bp() != 409 { panic("a note that isn't pending was ruled on") }
+  if exec.stop(server, :term, 10s) is not :exited(0) { panic("the server didn't stop cleanly") }
+}

@@ -1,0 +1,2 @@
+
+2076444355 10992 26 2 4844
