@@ -42,6 +42,26 @@ api $sue POST /reviews/$note/release '{"version":1,"regions":["uk"]}'
 api $ursula GET /editions/$note                                         # with its disclosure
 ```
 
+### Clearing a false hold
+The search finds BP in "20bp", so a deal on BP holds this note. In the same shell:
+
+```sh
+api $cora PUT /companies/bp '{"name":"BP p.l.c."}'
+api $cora POST /restrictions '{"kind":"confidential_deal","company":"bp","threshold":50,'$period'}'
+note=$(api $ann POST /notes '{"title":"Margins","body":"Bolt Mining gains 20bp."}' | field id)
+api $sue POST /reviews/$note/release '{"version":1,"regions":["uk"]}'   # 409, held
+
+api $cora GET /reviews/$note            # the words and their version, which is 1
+api $cora GET /reviews/$note/findings   # bp is matched once, as "BP", and the quote shows why
+api $cora POST /reviews/$note/rulings '{"version":1,"company":"bp","decision":"exclude","reason":"Basis points."}'
+api $cora GET /reviews/$note/findings   # only bolt counts, and there are no restrictions
+api $sue POST /reviews/$note/release '{"version":1,"regions":["uk"]}'
+api $cora GET "/rulings?note=$note"     # the record
+```
+
+Get the version before you read the findings. If the analyst revises the note in between, your ruling
+is then refused.
+
 ### Replacing an administrator
 An administrator may disable, enable or reset the password of any who was added before them. For
 themselves, or one who was added later, they get 403. Those who were saved before the service had this
@@ -59,12 +79,12 @@ rule count as added together, so none of them can manage another.
 ### Memory
 Set the service's memory limit with `STET_MEMORY`, as in `STET_MEMORY=2G tmp/main`. Without it, the
 limit is the container's, or the whole machine's. Keep the data under half of the limit: the log warns
-when it passes that. Each analyst may have about 200 MB of pending notes, and released notes stay for
-good.
+when it passes that. Each analyst may have about 200 MB of pending notes, and released notes and
+rulings stay for good.
 
 The service is full at three quarters of the limit:
 - A write that adds data gets 507, and saves nothing. That includes a note, a release, and **a new
-  restriction** or any other entry in the register.
+  restriction**, a ruling or any other entry in the register.
 - A request that needs much memory may get 503, such as sending or reviewing a long note, adding an
   account or resetting a password.
 - Small reads still work, and there's a reserve for logging in, deleting and disabling an account.
@@ -90,7 +110,9 @@ Bodies are JSON, and `?` marks a field that may be left out. `POST /login` takes
 | | `GET`, `POST /restrictions` | `kind`: `"confidential_deal"` or `"quiet_period"`, `company`, `threshold`, `period`, `regions?` (quiet periods only), `reason?` |
 | | `GET`, `POST /disclosure-rules` | `text`, `period`, `company?`, `threshold?`, `regions?` |
 | | `PUT`, `DELETE` any of those three with `/:id` | |
-| | `GET /reviews/:id/findings` | The companies mentioned, and the restrictions that hold any of the note's pending regions |
+| | `GET /reviews/:id/findings` | The search's `matches`, the companies that count as `mentions`, and the `restrictions` that hold any of the note's pending regions |
+| | `POST /reviews/:id/rulings` | `version`, `company`, `decision`: `"include"`, `"exclude"` or `"reset"`, `reason` |
+| | `GET /rulings` | All rulings, oldest first, or with `?note=ID` one note's |
 | Analyst | `GET`, `POST /notes`; `GET`, `PUT`, `DELETE /notes/:id` | `title`, `body`, `regions?` |
 | Supervisor or compliance | `GET /reviews` | Pending notes, or with `?status=released` the others |
 | | `GET /reviews/:id` | The note, and each pending region as `held`, or `cleared` with its disclosures |
@@ -129,24 +151,53 @@ The rule guesses nothing else, and aliases are never shortened. So these still n
 - Tickers, inflections, misspellings and look-alike letters from other alphabets.
 - A name whose "&" is left out, as in "ATT", or that has markup such as `&amp;` or "[1]" inside it.
 
+## Matches and rulings
+A note's findings have a match for each company and each different name that the search finds it by,
+sorted by `company` and then `name`. Its `count` is how many places have that name. Its `quotes` are
+the first 50 of those as they were typed, title first, with up to 40 characters on either side. If
+there are more, read the note before you exclude the company. Rulings don't change `matches`.
+
+The companies that count bring the holds and disclosures of a note's pending regions. For each note and
+company, the latest ruling decides:
+
+| Decision | The company | For how long |
+|-|-|-|
+| `include` | Counts, whether or not it's found | Through every revision |
+| `exclude` | Doesn't count | For that version, while it's found only by the ruling's `names`, exactly as written. Otherwise the search decides |
+| `reset` | Counts if the search finds it | Through every revision |
+
+Excluding a company lifts nothing from another that counts, even one that it controls. A ruling is for
+one note, so the same words in a new note need a new one.
+
+A ruling is shown with its four fields, and `id`, `note`, `by` (the account's name) and `at`. An
+exclusion also has the `names` that the company was found by. Rulings are never edited or removed, even
+with their note. After those for role and form, the refusals are, in order: 404, 400 `unknown_company`,
+409 `wrong_version`, 409 `not_pending`, and 409 `not_mentioned` for excluding a company that isn't found.
+
 ## What's proved, checked and tested
 The proofs take the server library's word for the store and for who is signed in. They say nothing of
 a request that panics or runs out of time or room, which saves nothing.
 
 **Proved of every route,** and also checked as each change is saved:
-- Only compliance staff change the regions and the register. Only an administrator gives someone a
-  role, and it never changes.
+- Only compliance staff change the regions and the register, which includes the rulings. Only an
+  administrator gives someone a role, and it never changes.
+- A ruling is saved with the account that made it and the time, and is never changed or removed.
 - Only a note's author changes its text, and new text has a new version.
 - Nobody else changes anything in a note but its lists of regions, and a region only leaves `pending`
   or joins `released` for them if it has an edition. So a hold can't change a note's status.
 - Only a supervisor releases an edition, and only one that's pending. After that, neither the edition
   nor its note's text changes.
 - No edition is released while any restriction in the register holds it, and it has no disclosure that
-  a rule doesn't require. That's for the companies that were found in its title and body.
+  a rule doesn't require. That's for the companies that count for that version of its note.
 
 **Proved of the functions that the routes call:**
+- A company counts exactly when its latest ruling on that note includes it, or else the search finds it
+  and that ruling isn't an exclusion that covers this version and every name that it's found by. So no
+  revision undoes an inclusion. "Latest" goes by the rulings' ids, and finding the names is only tested.
+- A well-formed ruling is accepted exactly when its company exists, it names the latest version of a
+  pending note, and, for an exclusion, some name is found. It then covers just the names that are found.
 - A region is held exactly when some restriction in the register is in force on the day, covers that
-  region, and is on a company that was found or on one that controls it. Control counts every link
+  region, and is on a company that counts or on one that controls it. Control counts every link
   that's in force, through any number of companies, and no stake twice. src/meaning.stet defines this.
 - A release is accepted exactly when it names the latest version, and each of its regions is pending
   and not held. Just those regions get an edition, and each has every required wording exactly once.
@@ -171,12 +222,16 @@ comparison of ranks.
 - The rest of finding companies: splitting a text into words, ignoring case and accents, reading
   signs both ways, short names, and the index of names. The tests draw spellings, endings and near
   misses, and try every character.
-- Which texts have the same wording, the order of disclosures, and which day it is in London.
+- Which names a company is found by. Their counts and quotes are compared with a slow model.
+- That a later ruling gets a later id, in drawn histories of rulings, revisions and new aliases.
+, the order of disclosures, and which day it is in London.
 - That each handler passes on the real caller and inputs, which roles may read each route, and what's
   in each list, including a note's findings.
 - That no route tells an analyst or a client of a deal that's added, changed, removed or has lapsed,
-  of the entries that come with one, or of a quiet period. Supervisors get the same replies for a deal
-  as for a quiet period in every region.
+  of the entries that come with one, of a quiet period or of a ruling. Supervisors get the same replies
+  for a deal, or an inclusion that brings one, as for a quiet period in every region.
 - Which administrators may manage each other, in drawn histories of restarts, disables, enables and resets.
-- That data from before short names and administrators' ranks still opens, with its editions unchanged.
-- Races, crashes and disk failures, and a note of the largest size against 10,000 companies.
+- That data from before short names, administrators' ranks and rulings still opens, with its editions
+  unchanged.
+- Races, crashes and disk failures, and a note of the largest size against 10,000 companies, with a
+  ruling on each.

@@ -14,10 +14,16 @@
 //    `State.rules`.
 // 6. Only compliance staff change the register: access.stet, and `State.rules`.
 // 7. A short name counts as the full name does: one index in register.stet has all of a company's
-//    names, and clearance only sees its code.
+//    names, and holds and disclosures only go by its code.
 // 8. No administrator manages a later one: the claims on `rank_above` in accounts.stet, and
 //    package.stet keeps routes from changing a rank or going round one.
-// 9. Saved data still opens: the record of types in saved/, and test/old_data.stet.
+// 9. Saved data still opens: the record of types in saved/, and the scripts in test/ that have
+//    old data.
+// 10. A company that's found counts unless it's excluded: the claims in counting.stet, and
+//    `found_company_counts` in meaning.stet.
+// 11. An included company counts: the same claims, and `included_company_counts`.
+// 12. Rulings are for compliance staff, and for good: they're in the register, so as for 3 and 6,
+//    and `State.rules` lets none change.
 
 import cores
 import settings
