@@ -223,7 +223,8 @@ comparison of ranks.
   signs both ways, short names, and the index of names. The tests draw spellings, endings and near
   misses, and try every character.
 - Which names a company is found by. Their counts and quotes are compared with a slow model.
-- That a later ruling gets a later id, in drawn histories of rulings, revisions and new aliases.
+- That a later ruling gets a later id, even if the clock goes back. Drawn histories of rulings, revisions
+  and new aliases are compared with a model.
 , the order of disclosures, and which day it is in London.
 - That each handler passes on the real caller and inputs, which roles may read each route, and what's
   in each list, including a note's findings.

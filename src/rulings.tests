@@ -1,6 +1,6 @@
 import json
 import tasks
-import server/scenarios { kill, start, wait }
+import server/scenarios { kill, move_clock, start, wait }
 import ./scenes { Bank, added, deal, draft, link, ruling, with_bp_and_tesco }
 
 with scenarios
@@ -248,6 +248,21 @@ test "a ruling affects only the regions that are pending" {
     expect bank.us_client.get("/editions/{id}").json_at("disclosures") == `["We own Tesco."]`
     expect bank.uk_client.get("/editions/{id}").body == uk_edition
     expect refusal(bank.rule(id, "reset", "bp")) == "409 not_pending"
+  })
+}
+
+test "the latest ruling is the last one made, even if the clock has gone back" {
+  with_bp_and_tesco(bank => {
+    _ = bank.record("/restrictions", deal("bp"))
+    id = bank.submit("Up 20bp.")
+    wait(2h)
+    expect bank.rule(id, "exclude", "bp").status() == 201
+    move_clock(-1h)
+    if each(false, true) { restart() }
+
+    expect bank.rule(id, "reset", "bp").status() == 201
+    expect bank.held_regions(id) == ["uk", "us"]
+    expect bank.compliance.get("/rulings").text_at("items.1.decision") == "reset"
   })
 }
 
