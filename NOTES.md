@@ -1,9 +1,11 @@
 # Notes
 
 ## Open questions
-- **Should an inclusion follow a note's words into a new note?** It doesn't, since a ruling is for one
-  note. So if an analyst submits a held "Britain's largest grocer will be bid for" again, the copy is
-  cleared until compliance staff include Tesco there too, and nothing tells them of it.
+- **Should a title be correctable once some of its regions are out?** It isn't: a new title then gets 409
+  `already_released`, as a revision does. The ticket allows a correction for as long as a note is pending,
+  and shows it wherever the title is, but that would change what clients have read, against rule 5. So
+  the regions that are left go out with the typo, or are withdrawn and sent as a new note. If regions may
+  have different titles, each edition could keep the one that it was released with.
 
 ## Rules that must always hold
 1. No edition is released while a restriction holds it, judged at the moment of release.
@@ -25,6 +27,8 @@
     note.
 12. Only compliance staff can make or read a ruling, and nobody can change or erase one. It changes
     nothing that an analyst sees, nor the note's place in the queue.
+13. Only a note's author can correct its title.
+14. A correction never changes a note's body, its regions or its place in the queue.
 
 ## Other rules
 The owner has decided these:
@@ -44,6 +48,7 @@ The owner has decided these:
   behind a release that's then refused. A note that stays pending for long hints at a hold too.
 - An analyst may have 1,000 pending notes, or about 200 MB, with no quota in bytes.
 - Disabling an administrator leaves other accounts as they are, including those that they added or reset.
+- An inclusion stays with its one note, and doesn't follow the words into a new one.
 
 These fill in the details:
 - A name is found in the title or the body as whole words, whatever its case, accents, spacing and
@@ -72,6 +77,10 @@ These fill in the details:
 - A note with no `regions` is meant for those that exist when it's submitted or revised.
 - A note is pending while any of its regions is. A release takes all the regions that it names, or none.
 - A revision gets a new version, and goes to the back of the queue. It's refused once any edition is out.
+- A corrected title gets a new version too. So a release or a ruling that names the old one is refused, an
+  exclusion stops covering the note, and an inclusion stays.
+- Sending the title that a pending note already has keeps its version, and gets 200 even if an edition is
+  out. If no region is pending, it gets `not_pending` like any other title.
 - Deleting a note withdraws its pending regions, and removes the note only if none was released.
 - An account has one role for good. Accounts, regions and companies are never removed.
 - The `role` in a login's reply is a rank. It's 0 for all but administrators, and each new one of those
