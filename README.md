@@ -225,7 +225,7 @@ comparison of ranks.
 - Which names a company is found by. Their counts and quotes are compared with a slow model.
 - That a later ruling gets a later id, even if the clock goes back. Drawn histories of rulings, revisions
   and new aliases are compared with a model.
-, the order of disclosures, and which day it is in London.
+- Which texts have the same wording, the order of disclosures, and which day it is in London.
 - That each handler passes on the real caller and inputs, which roles may read each route, and what's
   in each list, including a note's findings.
 - That no route tells an analyst or a client of a deal that's added, changed, removed or has lapsed,
