@@ -1,16 +1,9 @@
 import json
 import tasks
-import server/scenarios { kill, move_clock, start, wait }
-import ./scenes { Bank, added, deal, draft, link, ruling, with_bp_and_tesco }
+import server/scenarios { move_clock, wait }
+import ./scenes { Bank, added, deal, draft, link, refusal, restart, ruling, with_bp_and_tesco }
 
 with scenarios
-
-fn restart() {
-  kill()
-  start([])
-}
-
-fn refusal(reply: scenarios.Reply) -> Text { "{reply.status()} {reply.text_at("error")}" }
 
 test "a ruling says who made it and when, and an exclusion has its names" {
   with_bp_and_tesco(bank => {
@@ -120,10 +113,6 @@ test "refusals come in order, and save nothing" {
 
 fn Bank.revise(self, id: Str, body: Str) {
   expect @analyst.put("/notes/{id}", draft("Morning note", body)).status() == 200
-}
-
-fn Bank.uk_disclosures(self, id: Str) -> Text {
-  @uk_client.get("/editions/{id}").json_at("disclosures")
 }
 
 // What the analyst sees of a note, and the queue.

@@ -1,12 +1,19 @@
 // Helpers for scenes, which run the real server on a simulated network, disk and clock. Each starts
 // on Monday 2027-03-01, just after 09:00.
 import json
-import server/scenarios { Reply, TestClient, anonymous, as_user }
+import server/scenarios { Reply, TestClient, anonymous, as_user, kill, start }
 import ./main
 
 pub fn with_server(scene: fn()) {
   scenarios.run(main.main, settings: ["ADMIN_NAME=root", "ADMIN_PASSWORD=root password"], scene)
 }
+
+pub fn restart() {
+  kill()
+  start([])
+}
+
+pub fn refusal(reply: Reply) -> Text { "{reply.status()} {reply.text_at("error")}" }
 
 pub fn try_login(name: Str, password: Str) -> Reply {
   anonymous().post("/login", json.object().put("name", name).put("password", password).finish())
@@ -145,6 +152,10 @@ pub fn Bank.release(self, id: Str, regions: List<Text>, version: Int = 1) -> Rep
     "/reviews/{id}/release",
     json.object().put("version", version).put("regions", regions).finish(),
   )
+}
+
+pub fn Bank.uk_disclosures(self, id: Str) -> Text {
+  @uk_client.get("/editions/{id}").json_at("disclosures")
 }
 
 // Adds a note on a subsidiary of Acme that's out in the UK, and returns the id of one that's
