@@ -21,6 +21,7 @@ pub fn add_routes(edit router: http.Router<Text>) {
   router.read("GET /notes/:id", show)
   router.write("POST /notes", submit)
   router.write("PUT /notes/:id", revise)
+  router.write("PUT /notes/:id/title", correct)
   router.write("DELETE /notes/:id", withdraw)
 }
 
@@ -54,6 +55,31 @@ pub fn revise_note(edit state: State, author: Str, id: Str, draft: Draft, now: M
 
   note = note_from(state, draft, author, version: current.version + 1, now: now)
   state.notes.put(id, note)
+  http.json_of(200, note.view(id))
+}
+
+data Correction is Json { title: Label }
+
+fn correct(analyst: Analyst, request: Request, id: Str, correction: Correction) -> Response {
+  analyst.write(request, (state, tx) => correct_title(edit state, tx.user_id, id, correction.title))
+}
+
+// The note keeps its `submitted_at`, and so its place in the queue.
+pub fn correct_title(edit state: State, author: Str, id: Text, title: Label) -> Response {
+  var note = own_note(state, author, id)
+  if note.pending.is_empty() {
+    fail error.conflict("the note isn't pending in any region", code: "not_pending")
+  }
+
+  if title != note.title {
+    // An edition shows its note's title, and must never change.
+    if state.has_edition(id) { fail already_released() }
+
+    note.title = title
+    note.version += 1  // so that no release or exclusion covers a title that nobody has read
+    state.notes.put(id, note)
+  }
+
   http.json_of(200, note.view(id))
 }
 

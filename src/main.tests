@@ -28,6 +28,7 @@ test "each route refuses every role but its own" {
       ("GET PUT", "/companies/x", [compliance]),
       ("GET POST", "/notes", [analyst]),
       ("GET PUT DELETE", "/notes/x", [analyst]),
+      ("PUT", "/notes/x/title", [analyst]),
       ("GET", "/reviews", [supervisor, compliance]),
       ("GET", "/reviews/x", [supervisor, compliance]),
       ("GET", "/reviews/x/findings", [compliance]),

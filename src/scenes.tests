@@ -100,6 +100,12 @@ pub fn Bank.submit(self, body: Str) -> Text {
   @analyst.post("/notes", draft("Morning note", body)).text_at("id")
 }
 
+pub fn correction(title: Str) -> Text { json.object().put("title", title).finish() }
+
+pub fn Bank.correct(self, id: Str, title: Str) -> Reply {
+  @analyst.put("/notes/{id}/title", correction(title))
+}
+
 pub fn deal(company: Str, threshold: Int = 50, period: Str = ongoing) -> Text {
   restriction("confidential_deal", company, threshold, period)
     .put("reason", "Project Falcon")

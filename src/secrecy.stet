@@ -8,12 +8,13 @@ import ./library { NoteView }
 import ./paging { Page, Wanted }
 import ./register { Register }
 import ./state { State }
-import ./terms { Code }
+import ./terms { Code, Label }
 
 // Every route in drafts.stet and editions.stet, with its inputs. Add a case for each new one.
 pub type Ask =
   | submit(author: Text, id: Text, draft: Draft)
   | revise(author: Text, id: Text, draft: Draft)
+  | correct(author: Text, id: Text, title: Label)
   | withdraw(author: Text, id: Text)
   | list_notes(author: Text, wanted: Wanted)
   | show_note(author: Text, id: Text)
@@ -32,6 +33,7 @@ fn reply_to(edit state: State, ask: Ask, now: Moment) -> Outcome {
   match ask {
     :submit(author, id, draft) => :written(drafts.add_note(edit state, author, id, draft, now))
     :revise(author, id, draft) => :written(drafts.revise_note(edit state, author, id, draft, now))
+    :correct(author, id, title) => :written(drafts.correct_title(edit state, author, id, title))
     :withdraw(author, id) => :written(drafts.withdraw_note(edit state, author, id))
     :list_notes(author, wanted) => :notes(drafts.list_notes(state, author, wanted))
     :show_note(author, id) => :note(drafts.show_note(state, author, id))
