@@ -1,3 +1,4 @@
+import tasks
 import server/scenarios { TestClient, kill, start, wait }
 import ./scenes {
   Bank, added, correction, draft, refusal, restart, signed_in, with_bank, with_bp_and_tesco,
@@ -69,6 +70,7 @@ test "an analyst has at most 1,000 pending notes" {
   with_bank(bank => {
     ids = List.filled_by(1_000, _ => bank.submit("Buy."))
     expect bank.analyst.post("/notes", draft("Acme", "Buy.")).text_at("error") == "too_many_notes"
+    expect bank.correct(ids[0], "Acme").status() == 200
     expect bank.analyst.delete("/notes/{ids[0]}").status() == 204
     expect bank.analyst.post("/notes", draft("Acme", "Buy.")).status() == 201
   })
@@ -126,6 +128,19 @@ test "a revision goes to the back of the queue, and a correction doesn't" {
     wait(1s)
     expect bank.correct(second, "Four").status() == 200
     expect titles(bank.supervisor, "/reviews") == ["Four", "Three"]
+  })
+}
+
+test "a correction keeps a note's place among those that were submitted at the same moment" {
+  with_bank(bank => {
+    notes = tasks.map_index(4, n => bank.analyst.post("/notes", draft("Note {n}", "Sales rose.")))
+    expect Set.of(notes.map(note => note.text_at("submitted_at"))).size < notes.size
+
+    queue = titles(bank.supervisor, "/reviews")
+    for n, note in notes {
+      expect bank.correct(note.text_at("id"), "Note {n}!").status() == 200
+      expect titles(bank.supervisor, "/reviews").map(title => title.replace("!", "")) == queue
+    }
   })
 }
 
@@ -222,5 +237,21 @@ test "a title that clients have read can't be changed, even while a region is pe
 
     expect bank.analyst.delete("/notes/{id}").status() == 204
     expect refusal(bank.correct(id, "Results")) == "409 not_pending"
+  })
+}
+
+test "a correction that races a revision never brings back the old body" {
+  with_bank(bank => {
+    id = bank.submit_titled("Reslts")
+    replies = simulate(only: [], () => tasks.map_index(2, i => match i {
+      0 => bank.correct(id, "Results")
+      else => bank.analyst.put("/notes/{id}", draft("Outlook", "Sales fell."))
+    }))
+
+    versions = replies.map(reply => reply.int_at("version"))
+    expect versions.sorted() == [2, 3]
+    note = bank.analyst.get("/notes/{id}")
+    expect note.text_at("body") == "Sales fell."
+    expect note.text_at("title") == if versions[0] == 3 { "Results" } else { "Outlook" }
   })
 }

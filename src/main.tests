@@ -63,7 +63,7 @@ fn escaped(text: Str) -> Text {
 
 fn escaped_list(texts: [Text]) -> Text { "[" + texts.map(text => escaped(text)).join(",") + "]" }
 
-test "the largest entry, note and release are accepted, however their JSON is escaped" {
+test "the largest entry, note, correction and release are accepted, however their JSON is escaped" {
   set_time_limit(120s)
   codes = List.filled_by(248, n => n.zero_pad(64))  // With the bank's two, that makes 250.
   (regions, label) = (escaped_list(codes), escaped("a".repeat(300)))
@@ -91,7 +91,9 @@ test "the largest entry, note and release are accepted, however their JSON is es
       .raw("regions", regions)
       .finish()
     id = bank.analyst.post("/notes", note).text_at("id")
-    release = json.object().put("version", 1).raw("regions", regions).finish()
+    correction = json.object().raw("title", escaped("e".repeat(300))).finish()
+    expect bank.analyst.put("/notes/{id}/title", correction).status() == 200
+    release = json.object().put("version", 2).raw("regions", regions).finish()
     expect bank.supervisor.post("/reviews/{id}/release", release).status() == 200
   })
 }

@@ -1,7 +1,7 @@
 import json
 import tasks
 import server/scenarios { day, kill, start, wait }
-import ./scenes { Bank, deal, disclosure, draft, link, quiet_period, with_bank }
+import ./scenes { Bank, deal, disclosure, draft, link, quiet_period, refusal, with_bank }
 
 with scenarios
 
@@ -79,6 +79,17 @@ test "a supervisor releases only the version that they read" {
   })
 }
 
+test "a title that's corrected after its review has to be read again, and may bring a hold" {
+  with_bank(bank => {
+    bank.add_companies(["acme"])
+    _ = bank.record("/restrictions", deal("acme"))
+    id = bank.submit("Buy.")
+    expect bank.correct(id, "Acme").int_at("version") == 2
+    expect refusal(bank.release(id, ["uk"], version: 1)) == "409 wrong_version"
+    expect refusal(bank.release(id, ["uk"], version: 2)) == "409 held"
+  })
+}
+
 test "after a release, the analyst can only withdraw what's still pending" {
   with_bank(bank => {
     id = bank.submit("Buy.")
@@ -106,6 +117,22 @@ test "when two releases and a revision race, exactly one succeeds" {
     expect statuses.sorted() == [200, 409, 409]
     expect bank.analyst.get("/notes/{id}").text_at("body")
       == if statuses[0] == 200 { "Sell." } else { "Buy." }
+  })
+}
+
+test "when a correction races a release, exactly one succeeds" {
+  with_bank(bank => {
+    id = bank.submit("Buy.")
+    replies = simulate(only: [], () => tasks.map_index(2, i => {
+      if i == 0 { bank.correct(id, "Evening note") } else { bank.release(id, ["uk"]) }
+    }))
+
+    if replies[0].status() == 200 {
+      expect refusal(replies[1]) == "409 wrong_version"
+    } else {
+      expect refusal(replies[0]) == "409 already_released" and replies[1].status() == 200
+      expect bank.uk_client.get("/editions/{id}").text_at("title") == "Morning note"
+    }
   })
 }
 

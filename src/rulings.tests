@@ -161,6 +161,20 @@ test "an exclusion ends with a revision or a reset" {
   })
 }
 
+test "a new title ends an exclusion but not an inclusion, and the same title ends neither" {
+  with_bp_and_tesco(bank => {
+    id = bank.submit("The grocer gains 20bp.")
+    expect bank.rule(id, "exclude", "bp").status() == 201
+    expect bank.rule(id, "include", "tesco").status() == 201
+    expect bank.correct(id, "Morning note").status() == 200
+    expect bank.findings(id).json_at("mentions") == `["tesco"]`
+
+    expect bank.correct(id, "Buy BP").status() == 200
+    expect bank.findings(id).json_at("mentions") == `["bp","tesco"]`
+    expect refusal(bank.rule(id, "exclude", "bp", version: 1)) == "409 wrong_version"
+  })
+}
+
 test "an inclusion holds a note that doesn't name the company, through revisions and restarts" {
   with_bp_and_tesco(bank => {
     restriction = bank.record("/restrictions", deal("tesco"))

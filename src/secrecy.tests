@@ -57,6 +57,7 @@ const just_today = `{"from":"2027-03-01","until":"2027-03-01"}`
 
 fn Bank.carry_on(self, id: Str) {
   expect @analyst.get("/notes/{id}").text_at("status") == "pending"
+  expect @correct(id, "Acme, Crux and Dune").status() == 200
   expect @analyst.put("/notes/{id}", draft("Crux", "Sell Bolt, and buy CRX.L.")).status() == 200
   expect @analyst.delete("/notes/{@submit("Buy Acme and Crux.")}").status() == 204
 }
