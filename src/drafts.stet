@@ -66,6 +66,23 @@ fn correct(analyst: Analyst, request: Request, id: Str, correction: Correction) 
 
 // The note keeps its `submitted_at`, and so its place in the queue.
 pub fn correct_title(edit state: State, author: Str, id: Text, title: Label) -> Response {
+  claim succeeds
+    == ((old state).notes.row(id) is some(earlier)
+      and earlier.author == author
+      and not earlier.pending.is_empty()
+      and (title == earlier.title or not (old state).has_edition(id)))
+
+  // No other note changes, and in this one, only the title and the version do.
+  claim state.notes.differs_only_at((old state).notes, id)
+  claim if succeeds {
+    (old state).notes.row(id) is some(earlier)
+      and state.notes.row(id) is some(later)
+      and later == Note { ..earlier, title, version: later.version }
+  }
+
+  // A refusal changes nothing, and nor does the title that it already has.
+  claim if fails or (old state).notes.row(id)?.title == title { identical(state, old state) }
+
   var note = own_note(state, author, id)
   if note.pending.is_empty() {
     fail error.conflict("the note isn't pending in any region", code: "not_pending")

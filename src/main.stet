@@ -24,6 +24,9 @@
 // 11. An included company counts: the same claims, and `included_company_counts`.
 // 12. Rulings are for compliance staff, and for good: they're in the register, so as for 3 and 6,
 //    and `State.rules` lets none change.
+// 13. Only its author corrects a title: `State.rules`, and the claims on `correct_title` in
+//    drafts.stet.
+// 14. A correction keeps the body, the regions and the place in the queue: the same claims.
 
 import cores
 import settings
