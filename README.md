@@ -114,6 +114,7 @@ Bodies are JSON, and `?` marks a field that may be left out. `POST /login` takes
 | | `POST /reviews/:id/rulings` | `version`, `company`, `decision`: `"include"`, `"exclude"` or `"reset"`, `reason` |
 | | `GET /rulings` | All rulings, oldest first, or with `?note=ID` one note's |
 | Analyst | `GET`, `POST /notes`; `GET`, `PUT`, `DELETE /notes/:id` | `title`, `body`, `regions?` |
+| | `PUT /notes/:id/title` | `title` |
 | Supervisor or compliance | `GET /reviews` | Pending notes, or with `?status=released` the others |
 | | `GET /reviews/:id` | The note, and each pending region as `held`, or `cleared` with its disclosures |
 | Supervisor | `POST /reviews/:id/release` | `version`, `regions` |
@@ -128,6 +129,18 @@ Bodies are JSON, and `?` marks a field that may be left out. `POST /login` takes
 - To retry a write safely, send an `idempotency-key` header. `GET /healthz` is for monitors.
 
 NOTES.md has the decisions that SPEC.md left open.
+
+## Correcting a title
+A revision by `PUT /notes/:id` goes to the back of the queue. To fix just the title of a pending note, its
+author sends `{"title": "Results"}` to `PUT /notes/:id/title`. The note keeps its body, its regions, its
+`submitted_at` and its place, and the reply shows it as `GET /notes/:id` does.
+
+A new title is a new version, and is searched in place of the old one. So a supervisor who has read the
+note has to read it again, and compliance staff have to repeat any exclusion that still applies. Sending
+exactly the same title changes nothing.
+
+After those for role and form, the refusals are, in order: 404, 409 `not_pending` if no region is pending,
+and 409 `already_released` for a new title once any region is out, since an edition never changes.
 
 ## Short names
 A company is found by its name, its aliases and its short name. To get that, its `name` is split at
@@ -201,11 +214,14 @@ a request that panics or runs out of time or room, which saves nothing.
   that's in force, through any number of companies, and no stake twice. src/meaning.stet defines this.
 - A release is accepted exactly when it names the latest version, and each of its regions is pending
   and not held. Just those regions get an edition, and each has every required wording exactly once.
+- A well-formed correction is accepted exactly when it's from the author of a pending note, and either
+  no edition is out or the title is the same. The note then has that title. Nothing else in it changes but
+  its version, and no other note changes. The same title changes nothing.
 - A review shows what a release would decide at that moment, and of a held region, only that it's held.
 - A client's lookup finds a note only if it has an edition in the region that's looked up. It shows
   that edition's disclosures, with the title and body of the version that was released.
 - Nothing in the register changes the reply or the refusal that `/notes` or `/editions` gives, or what
-  they save. That covers the seven routes that are listed in src/secrecy.stet, and not their timing.
+  they save. That covers the eight routes that are listed in src/secrecy.stet, and not their timing.
 - In a list of words, the search for names finds only runs of whole words. It finds every run that
   spells a name, provided that the index of names answers rightly.
 - The rank that's chosen for a new administrator is above that of every account in the list that it's
@@ -228,6 +244,7 @@ comparison of ranks.
 - Which texts have the same wording, the order of disclosures, and which day it is in London.
 - That each handler passes on the real caller and inputs, which roles may read each route, and what's
   in each list, including a note's findings.
+- That the queue goes by `submitted_at`, so that a corrected note keeps its place.
 - That no route tells an analyst or a client of a deal that's added, changed, removed or has lapsed,
   of the entries that come with one, of a quiet period or of a ruling. Supervisors get the same replies
   for a deal, or an inclusion that brings one, as for a quiet period in every region.

@@ -10,6 +10,7 @@ const company_count = 10_000
 const rule_count = 2_000
 const region_count = 250
 const longest_body = 200_000
+const longest_title = "Everything".pad_end(300, '.')
 const period = `{"from":"2020-01-01"}`
 
 // The companies form one tree under c0, in which each owns up to four others.
@@ -92,9 +93,11 @@ fn main() {
     analyst,
     "POST",
     "/notes",
-    json.object().put("title", "Everything").put("body", longest_note()),
+    json.object().put("title", "Evrything").put("body", longest_note()),
   )
   id = note.at("id").text()
+  _ = send(analyst, "PUT", "/notes/{id}/title", json.object().put("title", longest_title))
+
   began = Clock.monotonic()
   review = supervisor.get("/reviews/{id}").json()
   if review.at("clearance").item(0).at("status").text() != "held" { panic("r0 isn't held") }
@@ -105,7 +108,7 @@ fn main() {
     supervisor,
     "POST",
     "/reviews/{id}/release",
-    json.object().put("version", 1).texts("regions", cleared),
+    json.object().put("version", 2).texts("regions", cleared),
   )
   Console.print("review: {reviewed - began}, release: {Clock.monotonic() - reviewed}")
 
@@ -117,8 +120,9 @@ fn main() {
 
   _ = exec.stop(server, :kill, 0s)
   server = start()
-  for released in [id, ruled_id] {
+  for (released, title) in [(id, longest_title), (ruled_id, "Everything again")] {
     edition = client.get("/editions/{released}").json()
+    if edition.at("title").text() != title { panic("the title is wrong") }
     if edition.at("body").text() != longest_note() { panic("the body is lost") }
     if edition.at("disclosures").decode<List<Text>>().size != rule_count / 10 {
       panic("the disclosures are wrong")
