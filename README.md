@@ -191,22 +191,27 @@ with their note. After those for role and form, the refusals are, in order: 404,
 The proofs take the server library's word for the store and for who is signed in. They say nothing of
 a request that panics or runs out of time or room, which saves nothing.
 
+The rules below rest on three jobs that are only tested:
+- **Finding the companies in a note.** Holds and disclosures are proved for the companies that count. If
+  the search misses one and nobody includes it, the note can go out during its deal. See "Short names".
+- **Saving what was sent.** The proofs start from the register and the notes as they're saved. They don't
+  show that a restriction, another entry, a ruling or a draft is saved as it was sent.
+- **Telling whether two disclosures have the same wording.** "Exactly once" goes by that comparison.
+
 **Proved of every route,** and also checked as each change is saved:
 - Only compliance staff change the regions and the register, which includes the rulings. Only an
   administrator gives someone a role, and it never changes.
 - A ruling is saved with the account that made it and the time, and is never changed or removed.
 - Only a note's author changes its text, and new text has a new version.
-- Nobody else changes anything in a note but its lists of regions, and a region only leaves `pending`
-  or joins `released` for them if it has an edition. So a hold can't change a note's status.
+- Anyone but its author can change a note only to record a release. So a hold can't change its status.
 - Only a supervisor releases an edition, and only one that's pending. After that, neither the edition
   nor its note's text changes.
-- No edition is released while any restriction in the register holds it, and it has no disclosure that
-  a rule doesn't require. That's for the companies that count for that version of its note.
+- No edition is released while a restriction holds it, and none has a disclosure that no rule requires.
 
 **Proved of the functions that the routes call:**
-- A company counts exactly when its latest ruling on that note includes it, or else the search finds it
-  and that ruling isn't an exclusion that covers this version and every name that it's found by. So no
-  revision undoes an inclusion. "Latest" goes by the rulings' ids, and finding the names is only tested.
+- A company counts if its latest ruling on that note includes it, whatever revisions follow. Otherwise it
+  counts just if the search finds it, unless that ruling excludes it for this version and for every name
+  that it's found by. "Latest" goes by the rulings' ids.
 - A well-formed ruling is accepted exactly when its company exists, it names the latest version of a
   pending note, and, for an exclusion, some name is found. It then covers just the names that are found.
 - A region is held exactly when some restriction in the register is in force on the day, covers that
@@ -220,12 +225,12 @@ a request that panics or runs out of time or room, which saves nothing.
 - A review shows what a release would decide at that moment, and of a held region, only that it's held.
 - A client's lookup finds a note only if it has an edition in the region that's looked up. It shows
   that edition's disclosures, with the title and body of the version that was released.
-- Nothing in the register changes the reply or the refusal that `/notes` or `/editions` gives, or what
-  they save. That covers the eight routes that are listed in src/secrecy.stet, and not their timing.
-- In a list of words, the search for names finds only runs of whole words. It finds every run that
-  spells a name, provided that the index of names answers rightly.
-- The rank that's chosen for a new administrator is above that of every account in the list that it's
-  chosen from. It's the server library that compares ranks, and that's only tested.
+- The eight routes under `/notes` and `/editions` reply, refuse and save alike, whatever is in the register.
+  Analysts and clients do see what has been released, which depends on it, and timing isn't covered.
+- One step of the search, which joins neighbouring words to look them up, uses only whole words, and
+  skips no run of them that the index of names says could be a name.
+- A new administrator's rank is above that of every account that it's compared with. That those are all
+  of the accounts, and that a lower rank can't manage a higher one, are only tested.
 
 **Checked as each change is saved,** and proved only of the release route: an edition lacks no required
 disclosure, and repeats none.
@@ -235,15 +240,16 @@ that open the register, and no route opts out of the proofs, changes a rank or s
 comparison of ranks.
 
 **Only tested:**
-- The rest of finding companies: splitting a text into words, ignoring case and accents, reading
-  signs both ways, short names, and the index of names. The tests draw spellings, endings and near
-  misses, and try every character.
+- The rest of finding companies: searching both the title and the body, splitting them into words,
+  ignoring case and accents, reading signs both ways, short names, and the index of names. The tests draw
+  spellings, endings and near misses, and try every character.
 - Which names a company is found by. Their counts and quotes are compared with a slow model.
 - That a later ruling gets a later id, even if the clock goes back. Drawn histories of rulings, revisions
   and new aliases are compared with a model.
 - Which texts have the same wording, the order of disclosures, and which day it is in London.
-- That each handler passes on the real caller and inputs, which roles may read each route, and what's
-  in each list, including a note's findings.
+- Which roles may read each route, including that only compliance staff read the register and a note's
+  findings. Also that an analyst's list has only their own notes, and a client gets only their own region.
+- That each handler passes on the real caller and inputs, and what's in each list and in a note's findings.
 - That the queue goes by `submitted_at`, so that a corrected note keeps its place.
 - That no route tells an analyst or a client of a deal that's added, changed, removed or has lapsed,
   of the entries that come with one, of a quiet period or of a ruling. Supervisors get the same replies
