@@ -1,5 +1,5 @@
 import server/scenarios
-import ./scenes { deal, disclosure, link, quiet_period, with_bank }
+import ./scenes { deal, disclosure, link, quiet_period, refusal, with_bank }
 
 with scenarios
 
@@ -46,6 +46,19 @@ test "a company has no short name for as long as shorten is false" {
     expect cora.put("/companies/next", `{"name":"Next plc"}`).status() == 200
     expect bank.held_regions(on_rates) == ["uk", "us"]
     expect bank.held_regions(on_next) == ["uk", "us"]
+  })
+}
+
+test "a deal still holds a note on a company's old name" {
+  with_bank(bank => {
+    bank.save_company("rm", "Royal Mail plc", ["RMG"])
+    _ = bank.record("/restrictions", deal("rm"))
+    id = bank.submit("Buy Royal Mail")
+    expect bank.held_regions(id) == ["uk", "us"]
+
+    bank.save_company("rm", "International Distribution Services plc", ["IDS"])
+    expect bank.held_regions(id) == ["uk", "us"]
+    expect refusal(bank.release(id, ["uk"])) == "409 held"
   })
 }
 
