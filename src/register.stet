@@ -34,6 +34,12 @@ fn Company.names(self) -> List<Text> {
   names
 }
 
+// Whether the company is still found by the name and the short name that it had.
+pub fn Company.keeps_name_of(self, earlier: Company) -> Bool {
+  names = @names()
+  names.has(earlier.name) and (earlier.short_name() is not some(short) or names.has(short))
+}
+
 pub data CompanyIndexes { name_key: store.Index<Text> }
 
 pub CompanyIndexes is store.Indexes<Text, Company> {

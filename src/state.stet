@@ -85,6 +85,18 @@ pub State is saved_state.Stored {
       tx.keeps_rule("only compliance staff change the register", may_change_register)
     proved require kept_may_change_register
 
+    // Analysts go on using the old name, and a deal has to hold those notes too.
+    keeps_old_name = private_register.companies.all_changes(
+      before.private_register.companies,
+      (_, old_company, new_company) => {
+        (some(earlier), some(later)) = (old_company, new_company) else return true
+        later.name == earlier.name or later.keeps_name_of(earlier)
+      },
+    )
+
+    kept_old_name = tx.keeps_rule("a renamed company keeps its old name", keeps_old_name)
+    proved require kept_old_name
+
     rulings = private_register.rulings
     old_rulings = before.private_register.rulings
     kept_rulings_fixed = tx.keeps_rule(

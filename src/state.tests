@@ -88,6 +88,22 @@ test "only compliance staff change the register" {
   expect refusal(bank(), user, state => state.register().rulings.put("1", ruling)) == expected
 }
 
+test "a renamed company keeps its old name and short name" {
+  var before = bank()
+  before.register().companies.put("acme", Company { name: "Acme plc" })
+  for (company, is_allowed) in [
+    (Company { name: "Bolt" }, false),
+    (Company { name: "Bolt", aliases: ["Acme"] }, false),
+    (Company { name: "Bolt", aliases: ["Acme plc"] }, false),
+    (Company { name: "Bolt", aliases: ["Acme plc", "Acme"] }, true),
+    (Company { name: "Acme plc", shorten: false }, true),
+  ] {
+    expected: Text? = if is_allowed { none } else { "a renamed company keeps its old name" }
+    expect refusal(before, "cora", state => state.register().companies.put("acme", company))
+      == expected
+  }
+}
+
 test "a ruling is never changed or removed" {
   rule = "a ruling is never changed or removed"
   var before = bank()
