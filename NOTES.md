@@ -29,6 +29,8 @@
     nothing that an analyst sees, nor the note's place in the queue.
 13. Only a note's author can correct its title.
 14. A correction never changes a note's body, its regions or its place in the queue.
+15. Saving a company never stops it being found by a name that it had, unless the request removes that
+    name through `aliases`, `former_names` or `shorten`.
 
 ## Other rules
 The owner has decided these:
@@ -86,6 +88,6 @@ These fill in the details:
 - The `role` in a login's reply is a rank. It's 0 for all but administrators, and each new one of those
   has a higher rank than the others.
 - A body may have 200,000 bytes, a disclosure 10,000, and a title, a name or a reason 300. There may
-  be 250 regions, and 200 aliases for a company.
+  be 250 regions, and 200 aliases and 200 former names for a company.
 - A release that would take over about a second of computing gets 422, and saves nothing. One whose
   disclosures total over 64 MiB across its regions gets 413, and has to name fewer at a time.

@@ -105,7 +105,7 @@ Bodies are JSON, and `?` marks a field that may be left out. `POST /login` takes
 | | `POST /users/:id/disable`, `POST /users/:id/enable` | |
 | | `PUT /users/:id/password` | `password` |
 | Compliance | `PUT /regions/:code` | `name` |
-| | `GET /companies`; `GET`, `PUT /companies/:code` | `name`, `aliases?`, `shorten?` |
+| | `GET /companies`; `GET`, `PUT /companies/:code` | `name`, `aliases?`, `former_names?`, `shorten?` |
 | | `GET`, `POST /links` | `owner`, `company`, `percent`, `period` |
 | | `GET`, `POST /restrictions` | `kind`: `"confidential_deal"` or `"quiet_period"`, `company`, `threshold`, `period`, `regions?` (quiet periods only), `reason?` |
 | | `GET`, `POST /disclosure-rules` | `text`, `period`, `company?`, `threshold?`, `regions?` |
@@ -142,10 +142,18 @@ exactly the same title changes nothing.
 After those for role and form, the refusals are, in order: 404, 409 `not_pending` if no region is pending,
 and 409 `already_released` for a new title once any region is out, since an edition never changes.
 
+## Saving a company
+A company is found by its name, its short name, its `aliases` and its `former_names`. Each list may have
+200 names. A `PUT` that sends `former_names` replaces them, and one that leaves it out keeps them.
+
+Analysts go on using an old name. So if a `PUT` changes `name` at all, the old name and then its short name,
+if it had one, are added to `former_names`, each unless exactly that text is there. A rename that would make
+over 200 gets 400, and saves nothing. To drop an old name, send the list without it once the rename is saved.
+
 ## Short names
-A company is found by its name, its aliases and its short name. To get that, its `name` is split at
-its spaces. While the last part is an ending it's dropped, unless that would leave no letter or digit.
-So "HSBC Holdings plc" is found in "Buy HSBC". The endings, ignoring case, full stops and commas, are:
+To get a company's short name, its `name` is split at its spaces. While the last part is an ending it's
+dropped, unless that would leave no letter or digit. So "HSBC Holdings plc" is found in "Buy HSBC". The
+endings, ignoring case, full stops and commas, are:
 
 > plc, Ltd, Limited, Inc, Corp, Corporation, Co, &, LLC, LLP, AG, SA, SE, NV, SpA, GmbH, Group,
 > Holding, Holdings
@@ -155,7 +163,7 @@ short name. Each `PUT` that leaves `shorten` out sets it to `true`. Every reply 
 `shorten`, and also `short_name` if anything was dropped, so look there for what's searched for.
 Companies that were saved before there were short names are shortened too, so go through those once.
 
-The rule guesses nothing else, and aliases are never shortened. So these still need an alias:
+The rule guesses nothing else, and neither list is shortened. So these still need an alias:
 - A name without an ending that isn't listed, or isn't a part by itself: "Nokia" for "Nokia Oyj", or
   "Acme" for "Acme Co.,Ltd.", "Acme S. A." or "Acme (Holdings) Ltd". An ending is also missed if it has
   an invisible character, as a pasted one may.
@@ -201,6 +209,7 @@ The rules below rest on three jobs that are only tested:
 **Proved of every route,** and also checked as each change is saved:
 - Only compliance staff change the regions and the register, which includes the rulings. Only an
   administrator gives someone a role, and it never changes.
+- A renamed company keeps its old name and short name among the names that are searched for.
 - A ruling is saved with the account that made it and the time, and is never changed or removed.
 - Only a note's author changes its text, and new text has a new version.
 - Anyone but its author can change a note only to record a release. So a hold can't change its status.

@@ -8,7 +8,7 @@ import ./access { Compliance }
 import ./entries { Entry }
 import ./paging { Page, Wanted }
 import ./policy { DisclosureRule, Restriction }
-import ./register { Company, Link }
+import ./register { Company, CompanyUpdate, Link }
 import ./state { database, State }
 import ./terms { Code }
 
@@ -52,9 +52,15 @@ fn show_company(_: Compliance, code: Code) -> CompanyReply {
   CompanyReply(code, error.found(database.state().register().companies.get(code)))
 }
 
-fn save_company(officer: Compliance, request: Request, code: Code, company: Company) -> Response {
+fn save_company(
+  officer: Compliance,
+  request: Request,
+  code: Code,
+  update: CompanyUpdate,
+) -> Response {
   officer.write(request, (state, _) => {
     status: u16 = if state.register().companies.has(code) { 200 } else { 201 }
+    company = update.applied_to(state.register().companies.get(code))
     state.register().companies.put(code, company)
     http.json_of(status, CompanyReply(code, company))
   })

@@ -1,5 +1,6 @@
-import server/scenarios
-import ./scenes { deal, disclosure, link, quiet_period, refusal, with_bank }
+import tasks
+import server/scenarios { Reply }
+import ./scenes { Bank, deal, disclosure, link, quiet_period, refusal, restart, with_bank }
 
 with scenarios
 
@@ -10,8 +11,8 @@ test "compliance staff keep companies and their aliases" {
     expect cora.put("/companies/acme", `{"name":"Acme"}`).status() == 201
     expect cora.put("/companies/acme", `{"name":"Acme plc","aliases":["Acme"]}`).status() == 200
 
-    saved =
-      `{"code":"acme","name":"Acme plc","aliases":["Acme"],"shorten":true,"short_name":"Acme"}`
+    saved = `{"code":"acme","name":"Acme plc","aliases":["Acme"],"former_names":["Acme"],`
+      + `"shorten":true,"short_name":"Acme"}`
     expect cora.get("/companies/acme").body == saved
     expect cora.get("/companies").json_at("items") == "[{saved}]"
   })
@@ -49,16 +50,84 @@ test "a company has no short name for as long as shorten is false" {
   })
 }
 
-test "a deal still holds a note on a company's old name" {
+fn Bank.save(self, company: Str) -> Reply { @compliance.put("/companies/x", company) }
+
+fn Bank.saved(self) -> Reply { @compliance.get("/companies/x") }
+
+test "a deal holds a note on a company's old name, until that's removed" {
   with_bank(bank => {
-    bank.save_company("rm", "Royal Mail plc", ["RMG"])
-    _ = bank.record("/restrictions", deal("rm"))
+    expect bank.save(`{"name":"Royal Mail plc","aliases":["RMG"]}`).json_at("former_names") == "[]"
+    _ = bank.record("/restrictions", deal("x"))
     id = bank.submit("Buy Royal Mail")
     expect bank.held_regions(id) == ["uk", "us"]
 
-    bank.save_company("rm", "International Distribution Services plc", ["IDS"])
-    expect bank.held_regions(id) == ["uk", "us"]
-    expect refusal(bank.release(id, ["uk"])) == "409 held"
+    name = `{"name":"International Distribution Services plc",`
+    for _ in 0..2 {
+      reply = bank.save(name + `"aliases":["IDS"]}`)
+      expect reply.json_at("aliases") == `["IDS"]`
+      expect reply.json_at("former_names") == `["Royal Mail plc","Royal Mail"]`
+      if each(false, true) { restart() }
+      expect bank.saved().body == reply.body
+      expect bank.held_regions(id) == ["uk", "us"] and bank.matched(id) == ["x: Royal Mail"]
+      expect refusal(bank.release(id, ["uk"])) == "409 held"
+    }
+
+    expect bank.save(name + `"former_names":[]}`).json_at("former_names") == "[]"
+    expect bank.release(id, ["uk"]).status() == 200
+  })
+}
+
+test "any change of name adds the old name and short name, unless exactly that text is listed" {
+  (names, expected) = each(
+    (["Acme plc", "Bolt", "Acme plc", "Cog Ltd"], `["Acme plc","Acme","Bolt"]`),
+    (["Acme", "ACME", "Acme ", "Acme"], `["Acme","ACME","Acme "]`),
+
+    // Without its ending, the first is only an Arabic vowel point, and so no name.
+    (["\u{fe70} plc", "Bolt", "Bolt", "Bolt"], "[\"\u{fe70} plc\"]"),
+  )
+
+  with_bank(bank => {
+    for name in names { bank.save_company("x", name) }
+    expect bank.saved().json_at("former_names") == expected
+  })
+}
+
+test "former names that are sent come before the rename's, and aren't shortened" {
+  with_bank(bank => {
+    expect bank.save(`{"name":"Next plc","shorten":false}`).status() == 201
+    _ = bank.record("/restrictions", deal("x"))
+    expect bank.save(`{"name":"Dune","former_names":["Hepworth Ltd"]}`).json_at("former_names")
+      == `["Hepworth Ltd","Next plc"]`
+    expect bank.held_regions(bank.submit("Buy Hepworth Ltd")) == ["uk", "us"]
+    expect bank.release(bank.submit("Buy Hepworth next year"), ["uk"]).status() == 200
+  })
+}
+
+fn acme_with_former_names(count: Int) -> Text {
+  names = List.filled_by(count, n => "n{n + 1}")
+  json.object().put("name", "Acme plc").put("former_names", names).finish()
+}
+
+test "a rename that would make over 200 former names saves nothing" {
+  with_bank(bank => {
+    expect bank.save(acme_with_former_names(201)).status() == 400
+    saved = bank.save(acme_with_former_names(199)).body
+    expect bank.save(`{"name":"Bolt","aliases":["B"]}`).status() == 400
+    expect bank.saved().body == saved
+
+    expect bank.save(acme_with_former_names(198)).status() == 200
+    for _ in 0..2 {
+      renamed = bank.save(`{"name":"Bolt"}`)
+      expect renamed.status() == 200 and renamed.int_at("former_names.size") == 200
+    }
+  })
+}
+
+test "renames that race lose no name" {
+  names = ["Acme", "Bolt", "Crux"]
+  with_bank(bank => {
+    _ = simulate(only: [], () => tasks.map_index(3, i => bank.save_company("x", names[i])))
+    expect bank.matched(bank.submit("Acme, Bolt and Crux")) == ["x: Acme", "x: Bolt", "x: Crux"]
   })
 }
 
@@ -68,6 +137,9 @@ test "a name that could never be found is refused" {
       `{"name":"--"}`,
       `{"name":"Acme","aliases":[""]}`,
       `{"name":"Acme","alias":["A"]}`,
+      `{"name":"Acme","aliases":null}`,
+      `{"name":"Acme","former_names":null}`,
+      `{"name":"Acme","former_names":["..."]}`,
     ] {
       expect bank.compliance.put("/companies/acme", company).status() == 400
     }

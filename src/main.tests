@@ -74,7 +74,8 @@ test "the largest entry, note, correction and release are accepted, however thei
       expect cora.put("/regions/{code}", "\{\"name\":{label}}").status() == 201
     }
 
-    company = json.object().raw("name", label).raw("aliases", aliases).finish()
+    company =
+      json.object().raw("name", label).raw("aliases", aliases).raw("former_names", aliases).finish()
     expect cora.put("/companies/{codes[0]}", company).status() == 201
 
     for (path, fields) in [

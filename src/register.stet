@@ -20,16 +20,22 @@ pub type Name = Label where mentions.has_words(it), "must have a letter or a dig
 pub type Aliases = List<Name> where it.size <= 200
 
 // Several companies may share a name, and a text that has it mentions them all.
-pub data Company is Json { name: Name, aliases: Aliases = [], shorten: Bool = true }
+pub data Company is Json {
+  name: Name,
+  aliases: Aliases = [],
+  former_names: Aliases = [],
+  shorten: Bool = true,
+}
 
-pub fn Company.short_name(self) -> Text? {
-  if @shorten { short_names.of(@name) } else { none }
+pub fn Company.short_name(self) -> Name? {
+  if @shorten { Name.of(try short_names.of(@name)) } else { none }
 }
 
 // Returns every name that the company is found by.
 fn Company.names(self) -> List<Text> {
   var names: List<Text> = [@name]
   names.extend(@aliases)
+  names.extend(@former_names)
   if @short_name() is some(short) { names.push(short) }
   names
 }
@@ -38,6 +44,39 @@ fn Company.names(self) -> List<Text> {
 pub fn Company.keeps_name_of(self, earlier: Company) -> Bool {
   names = @names()
   names.has(earlier.name) and (earlier.short_name() is not some(short) or names.has(short))
+}
+
+// What compliance staff send to save a company. Leaving out `former_names` keeps them.
+pub data CompanyUpdate {
+  name: Name,
+  aliases: Aliases = [],
+  former_names: Aliases?,
+  shorten: Bool = true,
+}
+
+pub CompanyUpdate is Json { null_is_none = false }
+
+// Returns the company to save. `earlier` is none for a new one.
+pub fn CompanyUpdate.applied_to(self, earlier: Company?) -> Company {
+  var former_names: List<Name> = @former_names else earlier?.former_names else []
+  if earlier is some(renamed) and renamed.name != @name {
+    former_names.push_unique(renamed.name)
+    if renamed.short_name() is some(short) { former_names.push_unique(short) }
+  }
+
+  Company {
+    name: @name,
+    aliases: @aliases,
+    former_names: Aliases.of(former_names) else fail too_many_former_names(),
+    shorten: @shorten,
+  }
+}
+
+fn too_many_former_names() -> error.Error {
+  error.with_field(
+    error.bad_request("this rename would give the company over 200 former names"),
+    "former_names",
+  )
 }
 
 pub data CompanyIndexes { name_key: store.Index<Text> }

@@ -226,7 +226,10 @@ test "an exclusion covers only the names that were found, exactly as they were w
     expect bank.held_regions(id) == []
     bank.save_company("bp", "Bp plc")
     expect bank.held_regions(id) == ["uk", "us"]
-    bank.save_company("bp", "BP plc", ["Amoco"])
+    bank.save_company("bp", "BP plc")
+    expect bank.held_regions(id) == ["uk", "us"] and bank.matched(id) == ["bp: BP", "bp: Bp"]
+    forgetting = `{"name":"BP plc","aliases":["Amoco"],"former_names":[]}`
+    expect bank.compliance.put("/companies/bp", forgetting).status() == 200
     expect bank.held_regions(id) == []
 
     bank.save_company("bp", "BP plc", ["Aral"])

@@ -93,9 +93,9 @@ test "a renamed company keeps its old name and short name" {
   before.register().companies.put("acme", Company { name: "Acme plc" })
   for (company, is_allowed) in [
     (Company { name: "Bolt" }, false),
-    (Company { name: "Bolt", aliases: ["Acme"] }, false),
-    (Company { name: "Bolt", aliases: ["Acme plc"] }, false),
-    (Company { name: "Bolt", aliases: ["Acme plc", "Acme"] }, true),
+    (Company { name: "Bolt", former_names: ["Acme"] }, false),
+    (Company { name: "Bolt", former_names: ["Acme plc"] }, false),
+    (Company { name: "Bolt", former_names: ["Acme plc", "Acme"] }, true),
     (Company { name: "Acme plc", shorten: false }, true),
   ] {
     expected: Text? = if is_allowed { none } else { "a renamed company keeps its old name" }
