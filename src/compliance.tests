@@ -123,6 +123,23 @@ test "a rename that would make over 200 former names saves nothing" {
   })
 }
 
+test "a deal holds a note on an alias, until that's removed" {
+  with_bank(bank => {
+    expect bank.save(`{"name":"Quux Bank","aliases":["QB"]}`).status() == 201
+    _ = bank.record("/restrictions", deal("x"))
+    id = bank.submit("Buy QB")
+    expect bank.held_regions(id) == ["uk", "us"]
+
+    kept = bank.save(`{"name":"Quux Bank","shorten":false}`)
+    expect refusal(bank.release(id, ["uk"])) == "409 held"
+    expect kept.json_at("aliases") == `["QB"]` and kept.json_at("former_names") == "[]"
+
+    expect bank.save(`{"name":"Quux Bank","aliases":[]}`).json_at("shorten") == "true"
+    expect bank.release(id, ["uk"]).status() == 200
+    expect bank.compliance.put("/companies/new", `{"name":"New"}`).json_at("aliases") == "[]"
+  })
+}
+
 test "renames that race lose no name" {
   names = ["Acme", "Bolt", "Crux"]
   with_bank(bank => {
