@@ -267,3 +267,54 @@ test "a company may have 200 long aliases in Cyrillic, escaped as many JSON writ
     expect bank.compliance.put("/companies/acme", company).status() == 201
   })
 }
+
+// The rest of this file draws histories of one company, from so few names that they often recur.
+table Known | text: Str {
+  acme_plc  | "Acme plc"
+  acme      | "Acme"
+  bolt_ltd  | "Bolt Ltd"
+  crux      | "Crux"
+  ticker    | "QB"
+}
+
+type Listed = List<Known> where it.size <= 2
+data Save { name: Known, aliases: Listed?, former_names: Listed?, shorten: Bool? }
+type Saves = List<Save> where it.size <= 8
+
+fn texts(listed: Listed?) -> List<Text>? { (try listed).map(known => "{known.text}") }
+
+fn Save.body(self) -> Text {
+  var body = json.object().put("name", @name.text)
+  if texts(@aliases) is some(sent) { body = body.put("aliases", sent) }
+  if texts(@former_names) is some(sent) { body = body.put("former_names", sent) }
+  if @shorten is some(sent) { body = body.put("shorten", sent) }
+  body.finish()
+}
+
+// Whether this asks for a name to go from the company that `shown` shows.
+fn Save.removes(self, name: Text, shown: json.Doc) -> Bool {
+  for (field, sent) in [("aliases", texts(@aliases)), ("former_names", texts(@former_names))] {
+    was_listed = shown.at(field).decode<List<Text>>().has(name)
+    if was_listed and sent is some(kept) and not kept.has(name) { return true }
+  }
+
+  @shorten == false
+    and shown.at("name").text() == @name.text
+    and shown.at("short_name").opt_text() == name
+}
+
+test "a company is found by each name that it had, unless a request removes it" (saves: Saves) {
+  set_time_limit(120s)
+  with_bank(bank => {
+    bank.save_company("x", "Acme plc", ["QB"])
+    id = bank.submit("Acme plc, Bolt Ltd, Crux and QB")
+    for save in saves {
+      (shown, found) = (json.parse(bank.saved().body), bank.matched(id))
+      expect bank.save(save.body()).status() == 200
+      still_found = bank.matched(id)
+      for lost in found.filter(entry => not still_found.has(entry)) {
+        expect save.removes(lost.trim_prefix("x: "), shown)
+      }
+    }
+  })
+}
