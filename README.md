@@ -144,7 +144,7 @@ and 409 `already_released` for a new title once any region is out, since an edit
 
 ## Saving a company
 A company is found by its name, its short name, its `aliases` and its `former_names`. Each list may have
-200 names. A `PUT` that sends `former_names` replaces them, and one that leaves it out keeps them.
+200 names. A `PUT` that leaves a list out keeps it. One that sends it replaces it, so `[]` removes them all.
 
 Analysts go on using an old name. So if a `PUT` changes `name` at all, the old name and then its short name,
 if it had one, are added to `former_names`, each unless exactly that text is there. A rename that would make
@@ -238,6 +238,8 @@ The rules below rest on three jobs that are only tested:
   Analysts and clients do see what has been released, which depends on it, and timing isn't covered.
 - One step of the search, which joins neighbouring words to look them up, uses only whole words, and
   skips no run of them that the index of names says could be a name.
+- A company that's saved again keeps every name that it had, unless the request sends a list without that
+  name, or turns `shorten` off and so drops the short name.
 - A new administrator's rank is above that of every account that it's compared with. That those are all
   of the accounts, and that a lower rank can't manage a higher one, are only tested.
 
@@ -252,6 +254,8 @@ comparison of ranks.
 - The rest of finding companies: searching both the title and the body, splitting them into words,
   ignoring case and accents, reading signs both ways, short names, and the index of names. The tests draw
   spellings, endings and near misses, and try every character.
+- Which lists a request to save a company leaves out, the order of former names, and when a rename is
+  refused. Drawn histories of saves check that the search loses no name that wasn't removed.
 - Which names a company is found by. Their counts and quotes are compared with a slow model.
 - That a later ruling gets a later id, even if the clock goes back. Drawn histories of rulings, revisions
   and new aliases are compared with a model.

@@ -72,7 +72,8 @@ test "a deal holds a note on a company's old name, until that's removed" {
       expect refusal(bank.release(id, ["uk"])) == "409 held"
     }
 
-    expect bank.save(name + `"former_names":[]}`).json_at("former_names") == "[]"
+    forgotten = bank.save(name + `"former_names":[]}`)
+    expect forgotten.json_at("former_names") == "[]" and forgotten.json_at("aliases") == `["IDS"]`
     expect bank.release(id, ["uk"]).status() == 200
   })
 }

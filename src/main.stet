@@ -27,7 +27,8 @@
 // 13. Only its author corrects a title: `State.rules`, and the claims on `correct_title` in
 //    drafts.stet.
 // 14. A correction keeps the body, the regions and the place in the queue: the same claims.
-// 15. Saving a company loses no name: `State.rules`.
+// 15. Saving a company loses no name: the claim on `CompanyUpdate.applied_to` in register.stet,
+//    and for a rename, `State.rules`.
 
 import cores
 import settings

@@ -46,10 +46,10 @@ pub fn Company.keeps_name_of(self, earlier: Company) -> Bool {
   names.has(earlier.name) and (earlier.short_name() is not some(short) or names.has(short))
 }
 
-// What compliance staff send to save a company. Leaving out `former_names` keeps them.
+// What compliance staff send to save a company. A list that's left out is kept.
 pub data CompanyUpdate {
   name: Name,
-  aliases: Aliases = [],
+  aliases: Aliases?,
   former_names: Aliases?,
   shorten: Bool = true,
 }
@@ -58,6 +58,10 @@ pub CompanyUpdate is Json { null_is_none = false }
 
 // Returns the company to save. `earlier` is none for a new one.
 pub fn CompanyUpdate.applied_to(self, earlier: Company?) -> Company {
+  claim if succeeds and earlier is some(had) {
+    every name in had.names() { result.names().has(name) or @removes(name, had) }
+  }
+
   var former_names: List<Name> = @former_names else earlier?.former_names else []
   if earlier is some(renamed) and renamed.name != @name {
     former_names.push_unique(renamed.name)
@@ -66,10 +70,17 @@ pub fn CompanyUpdate.applied_to(self, earlier: Company?) -> Company {
 
   Company {
     name: @name,
-    aliases: @aliases,
+    aliases: @aliases else earlier?.aliases else [],
     former_names: Aliases.of(former_names) else fail too_many_former_names(),
     shorten: @shorten,
   }
+}
+
+// Whether this asks for one of the company's names to go.
+spec fn CompanyUpdate.removes(self, name: Text, company: Company) -> Bool {
+  (company.aliases.has(name) and @aliases is some(sent) and not sent.has(name))
+    or (company.former_names.has(name) and @former_names is some(listed) and not listed.has(name))
+    or (company.short_name() == name and @name == company.name and not @shorten)
 }
 
 fn too_many_former_names() -> error.Error {
