@@ -1,6 +1,6 @@
 import json
 import server/scenarios { day, wait }
-import ./scenes { deal, disclosure, draft, link, quiet_period, with_bank, with_bp_and_tesco }
+import ./scenes { Bank, deal, disclosure, draft, link, quiet_period, with_bank, with_bp_and_tesco }
 
 with scenarios
 
@@ -157,5 +157,42 @@ test "quotes are as the analyst typed them, with the title's first" {
     longest = bank.findings(bank.submit("1bp ".repeat(50_000)))
     expect longest.int_at("matches.0.count") == 50_000
     expect longest.int_at("matches.0.quotes.size") == 50
+  })
+}
+
+// Adds companies whose codes are c0, c1 and so on, each with a deal and a disclosure.
+fn Bank.add_deals(self, names: [Str]) {
+  for n, name in names {
+    @save_company("c{n}", name)
+    _ = @record("/restrictions", deal("c{n}"))
+    _ = @record("/disclosure-rules", disclosure("We advise {name}.", "c{n}"))
+  }
+}
+
+fn Bank.expect_mentions_nobody(self, body: Str) {
+  id = @submit(body)
+  expect @matched(id) == []
+  expect @release(id, ["uk"]).status() == 200 and @uk_disclosures(id) == "[]"
+}
+
+test "a soft hyphen or a word joiner doesn't part words, and a zero-width space does" {
+  with_bank(bank => {
+    bank.add_deals(["ING Group", "Shell plc", "Barclays PLC"])
+    for body in [
+      "Operat\u{ad}ing profit rose.",
+      "Operat\u{feff}ing profit rose.",
+      "sea\u{ad}shell",
+      "sea\u{2060}shell",
+    ] {
+      bank.expect_mentions_nobody(body)
+    }
+
+    hyphenated = "Buy Bar\u{ad}clays."
+    for body in ["Buy I\u{ad}NG.", "Buy\u{200b}Shell", hyphenated] {
+      expect bank.held_regions(bank.submit(body)) == ["uk", "us"]
+    }
+
+    barclays = match_json("c2", "Barclays", 1, [hyphenated])
+    expect bank.findings(bank.submit(hyphenated)).json_at("matches") == "[{barclays}]"
   })
 }
