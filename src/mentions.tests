@@ -121,6 +121,15 @@ test "a Latin name is found beside any letter that has no case" {
   }
 }
 
+test "every invisible character parts words, but for a soft hyphen and the word joiners" {
+  for code in 0..=0x10_ffff {
+    c = Char.of(u32(code)) else continue
+    if not unicode.is_default_ignorable(c) { continue }
+    expect mentions("sea{c}shell", "Shell") == not [0xad, 0x2060, 0xfeff].has(code)
+    expect mentions("sea{c}shell", "Seashell")
+  }
+}
+
 // The rest of this file makes names and texts from a few words, types each in any style, and knows
 // from the plain words whether there's a mention. The words overlap, so many are near misses.
 type Word = sea | shell | seashell | shells | s | ampersand | three

@@ -19,6 +19,13 @@ test "a quote has 40 characters on each side, however many bytes they take" {
   expect evidence("Nestle", ["{far}{typed}{far}"]).quotes == ["{near}{typed}{near}"]
 }
 
+test "a soft hyphen or a word joiner is quoted as typed, and doesn't begin or end a place" {
+  (joiner, dots) = (each("\u{ad}", "\u{2060}", "\u{feff}"), ".".repeat(39))
+  after = each("", "..")
+  quoted = "{dots}{joiner}B{joiner}P{joiner}{dots}"
+  expect evidence("BP", ["..{quoted}{after}"]) == Evidence { count: 1, quotes: [quoted] }
+}
+
 test "a place that both readings find is one, and the longer is quoted" {
   dots = ".".repeat(40)
   expect evidence("Canal+", ["Canal+{dots}."]) == Evidence { count: 1, quotes: ["Canal+{dots}"] }

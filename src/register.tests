@@ -1,3 +1,4 @@
+import unicode
 import ./control { Percentage }
 import ./terms
 
@@ -125,6 +126,39 @@ test "a company is found with any of its endings left off, but with no other wor
   for written in 0..=parts.size {
     expect register.mentioned_in(["Buy {parts[..written].join("")}now."]).has("x")
       == (written >= needed)
+  }
+}
+
+const joiners = ["\u{ad}", "\u{2060}", "\u{feff}"]
+
+// Returns the text with the joiner at each position in turn, and then at all of them.
+fn with_joiner(text: Str, joiner: Str) -> List<Text> {
+  var spellings = List<Text>()
+  for (at, _) in unicode.char_indices("{text}.") {
+    spellings.push("{text[..at]}{joiner}{text[at..]}")
+  }
+
+  spellings + [text.char_list().map(c => "{joiner}{c}").join("") + joiner]
+}
+
+test "a soft hyphen or a word joiner, in a note or a name, never changes who is mentioned" (
+  stem: Pieces,
+  ending: Ending?,
+  before: Pieces,
+  after: Pieces,
+  joiner: u8,
+) {
+  name = Name.of("{text_of(stem)} {ending.map(it => it.text()) else ""}") else return
+  register = register_of([("x", Company { name })])
+  for text in [text_of(before + stem + after), text_of(before + after), text_of(stem)] {
+    expected = register.codes_in([text])
+    for pasted in with_joiner(text, pick(joiners, joiner)) {
+      expect register.codes_in([pasted]) == expected
+    }
+
+    for pasted in with_joiner(name, pick(joiners, joiner)) {
+      expect register_of([("x", Company { name: pasted })]).codes_in([text]) == expected
+    }
   }
 }
 
