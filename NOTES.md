@@ -31,6 +31,8 @@
 14. A correction never changes a note's body, its regions or its place in the queue.
 15. Saving a company never stops it being found by a name that it had, unless the request removes that
     name through `aliases`, `former_names` or `shorten`.
+16. A soft hyphen (U+00AD) or a word joiner (U+2060 or U+FEFF) never changes which companies a note
+    mentions, whether it's in the note or in a name.
 
 ## Other rules
 The owner has decided these:
@@ -55,6 +57,8 @@ The owner has decided these:
 These fill in the details:
 - A name is found in the title or the body as whole words, whatever its case, accents, spacing and
   punctuation, and "&" is "and". "Rolls Royce" is "Rolls-Royce", but "seashell" isn't "Shell".
+- A soft hyphen or a word joiner never begins or ends a word. Any other invisible character, such as a
+  zero-width space, parts words.
 - A Latin name is found even if it touches a word in a script that has no capitals, such as Arabic.
 - Any run of white space splits a name into parts, including a tab or a no-break space. A short name has
   one space between its parts, and keeps their punctuation, so "Tesla, Inc." shows "Tesla,".

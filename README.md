@@ -153,7 +153,7 @@ over 200 gets 400, and saves nothing. To drop an old name, send the list without
 ## Short names
 To get a company's short name, its `name` is split at its spaces. While the last part is an ending it's
 dropped, unless that would leave no letter or digit. So "HSBC Holdings plc" is found in "Buy HSBC". The
-endings, ignoring case, full stops and commas, are:
+endings, ignoring case, full stops, commas, soft hyphens and word joiners, are:
 
 > plc, Ltd, Limited, Inc, Corp, Corporation, Co, &, LLC, LLP, AG, SA, SE, NV, SpA, GmbH, Group,
 > Holding, Holdings
@@ -166,7 +166,7 @@ Companies that were saved before there were short names are shortened too, so go
 The rule guesses nothing else, and neither list is shortened. So these still need an alias:
 - A name without an ending that isn't listed, or isn't a part by itself: "Nokia" for "Nokia Oyj", or
   "Acme" for "Acme Co.,Ltd.", "Acme S. A." or "Acme (Holdings) Ltd". An ending is also missed if it has
-  an invisible character, as a pasted one may.
+  any other invisible character, such as a zero-width space.
 - Anything shorter than the short name: "Lloyds" for "Lloyds Banking Group plc", "Sage" for "The Sage
   Group plc", or "Merck" for "Merck and Co", whose short name is "Merck and".
 - Tickers, inflections, misspellings and look-alike letters from other alphabets.
@@ -252,8 +252,8 @@ comparison of ranks.
 
 **Only tested:**
 - The rest of finding companies: searching both the title and the body, splitting them into words,
-  ignoring case and accents, reading signs both ways, short names, and the index of names. The tests draw
-  spellings, endings and near misses, and try every character.
+  ignoring case, accents, soft hyphens and word joiners, reading signs both ways, short names, and the index
+  of names. The tests draw spellings, endings and near misses, and try every character.
 - Which lists a request to save a company leaves out, the order of former names, and when a rename is
   refused. Drawn histories of saves check that the search loses no name that wasn't removed.
 - Which names a company is found by. Their counts and quotes are compared with a slow model.

@@ -137,7 +137,18 @@ fn runs_in(all_words: [Text], begins_a_key: fn(Str) -> Bool) -> Set<Text> {
 }
 
 // A word ends where the kind changes, so "Acme" is found after an Arabic or Hebrew prefix.
-type CharKind = letter | caseless | digit | whole_word | ampersand | plus | sign | accent | gap
+type CharKind =
+  | letter
+  | caseless
+  | digit
+  | whole_word
+  | ampersand
+  | plus
+  | sign
+  | accent
+  | joiner
+  | gap
+
 type Signs = skipped | spelled_out
 
 fn kind_of(c: Char) -> CharKind {
@@ -147,7 +158,10 @@ fn kind_of(c: Char) -> CharKind {
 
   // Greek's subscript iota is a mark, but in capitals it's written as a letter.
   if c == '\u{345}' { return :letter }
-  if unicode.is_default_ignorable(c) { return :gap }
+  if unicode.is_default_ignorable(c) {
+    return if is_joiner(c) { :joiner } else { :gap }
+  }
+
   match unicode.category(c) {
     :uppercase_letter | :lowercase_letter | :titlecase_letter => :letter
     :other_letter => if may_lack_spaces(unicode.script(c)) { :whole_word } else { :caseless }
@@ -159,6 +173,9 @@ fn kind_of(c: Char) -> CharKind {
   }
 }
 
+// A soft hyphen or a word joiner is read as if it weren't there.
+pub fn is_joiner(c: Char) -> Bool { c is '\u{ad}' | '\u{2060}' | '\u{feff}' }
+
 // In these scripts a name can begin or end at any character.
 fn may_lack_spaces(script: unicode.Script) -> Bool {
   script is :han | :hiragana | :katakana | :hangul | :thai | :lao | :khmer | :myanmar
@@ -166,12 +183,14 @@ fn may_lack_spaces(script: unicode.Script) -> Bool {
 
 // Splitting has to come before normalizing, which would turn "Acme™" into the one word "AcmeTM".
 fn reading_of(text: Str, signs: Signs) -> Reading {
-  var found = Reading {}, word = "", start = 0, previous = CharKind.gap
+  var found = Reading {}, word = "", start = 0, end = 0, previous = CharKind.gap
   for (at, c) in unicode.char_indices(text) {
     kind = kind_of(c)
+    if kind is :joiner { continue }
+    previous_end = replace(edit end, at + c.utf8_size())
     if kind is :accent { continue }
     if kind != previous or kind is not :letter | :caseless | :digit {
-      found.end_word(edit word, Span { start, end: at })
+      found.end_word(edit word, Span { start, end: previous_end })
       start = at
     }
 
@@ -185,7 +204,7 @@ fn reading_of(text: Str, signs: Signs) -> Reading {
     previous = kind
   }
 
-  found.end_word(edit word, Span { start, end: text.size })
+  found.end_word(edit word, Span { start, end })
   found
 }
 

@@ -9,7 +9,7 @@ const endings = [
 
 // Returns the name without its endings, or none if none can be dropped.
 pub fn of(name: Str) -> Text? {
-  parts = unicode.words(name)
+  parts = unicode.words(name).filter(part => not without_joiners(part).is_empty())
   first_needed = try parts.find_where(part => mentions.has_letter_or_digit(part))
   var last = parts.size - 1
   while last > first_needed and is_ending(parts[last]) { last -= 1 }
@@ -17,5 +17,14 @@ pub fn of(name: Str) -> Text? {
 }
 
 fn is_ending(part: Str) -> Bool {
-  endings.has(part.lower_ascii().replace(".", "").replace(",", ""))
+  endings.has(without_joiners(part).lower_ascii().replace(".", "").replace(",", ""))
+}
+
+fn without_joiners(part: Str) -> Text {
+  var plain = ""
+  for c in part.chars {
+    if not mentions.is_joiner(c) { plain.push_char(c) }
+  }
+
+  plain
 }

@@ -5,6 +5,7 @@ expect of("Merck & Co., Inc.") == "Merck"
 expect of("Lloyds Banking Group plc") == "Lloyds Banking"
 expect of(" Lloyds  Banking\u{a0}plc ") == "Lloyds Banking"
 expect of("Tesla, Inc.") == "Tesla,"
+expect of("Bar\u{ad}clays Hold\u{ad}ings PLC \u{feff}") == "Bar\u{ad}clays"
 
 // A letter or a digit has to be left. "&" isn't one, though it's found as the word "and".
 expect of("Group plc") == "Group"
