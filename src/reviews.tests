@@ -196,3 +196,23 @@ test "a soft hyphen or a word joiner doesn't part words, and a zero-width space 
     expect bank.findings(bank.submit(hyphenated)).json_at("matches") == "[{barclays}]"
   })
 }
+
+test "a word with other vowels isn't the name, but one with accents or vowel points is" {
+  with_bank(bank => {
+    bank.add_deals(["ソニー", "टाटा", "ดีแทค", "أرامكو", "Nestlé"])
+    for body in ["パナソニックを買い推奨。", "शेयर टूटा", "ซื้อดูแทค"] {
+      bank.expect_mentions_nobody(body)
+    }
+
+    for body in [
+      "ソニーグループを買い推奨。",
+      "ｿﾆｰを買い推奨。",
+      "टाटा के शेयर खरीदें",
+      "ซื้อดีแทค",
+      "شراء أَرَامْكُو",
+      "Buy Nestle",
+    ] {
+      expect bank.held_regions(bank.submit(body)) == ["uk", "us"]
+    }
+  })
+}
