@@ -130,6 +130,69 @@ test "every invisible character parts words, but for a soft hyphen and the word 
   }
 }
 
+// For each script, a consonant alone and then with each of its vowels.
+const syllables = [
+  "क कऺ कऻ का कि की कु कू कृ कॄ कॅ कॆ के कै कॉ कॊ को कौ कॎ कॏ कॕ कॖ कॗ कॢ कॣ",
+  "ক কা কি কী কু কূ কৃ কৄ কে কৈ কো কৌ কৢ কৣ",
+  "ਕ ਕਾ ਕਿ ਕੀ ਕੁ ਕੂ ਕੇ ਕੈ ਕੋ ਕੌ",
+  "ક કા કિ કી કુ કૂ કૃ કૄ કૅ કે કૈ કૉ કો કૌ કૢ કૣ",
+  "କ କା କି କୀ କୁ କୂ କୃ କୄ କେ କୈ କୋ କୌ କୢ କୣ",
+  "க கா கி கீ கு கூ கெ கே கை கொ கோ கௌ",
+  "క కా కి కీ కు కూ కృ కౄ కె కే కై కొ కో కౌ కౢ కౣ",
+  "ಕ ಕಾ ಕಿ ಕೀ ಕು ಕೂ ಕೃ ಕೄ ಕೆ ಕೇ ಕೈ ಕೊ ಕೋ ಕೌ ಕೢ ಕೣ",
+  "ക കാ കി കീ കു കൂ കൃ കൄ കെ കേ കൈ കൊ കോ കൌ കൢ കൣ",
+  "ක කා කැ කෑ කි කී කු කූ කෘ කෙ කේ කෛ කො කෝ කෞ කෟ කෲ කෳ",
+  "ꯀ ꯀꯣ ꯀꯤ ꯀꯥ ꯀꯦ ꯀꯧ ꯀꯨ ꯀꯩ ꯀꯪ",
+  "ཀ ཀཱ ཀི ཀཱི ཀུ ཀཱུ ཀེ ཀཻ ཀོ ཀཽ",
+  "ก กะ กั กา กำ กิ กี กึ กื กุ กู ก็",
+  "ກ ກະ ກັ ກາ ກຳ ກິ ກີ ກຶ ກື ກຸ ກູ ກົ",
+  "ក កា កិ កី កឹ កឺ កុ កូ កួ កើ កឿ កៀ កេ កែ កៃ កោ កៅ",
+  "က ကါ ကာ ကိ ကီ ကု ကူ ကေ ကဲ",
+  "カ カー カーー カア",
+]
+
+test "a name is found with its own vowels, however they're encoded, and with no others" {
+  for row in syllables {
+    spellings = unicode.words(row)
+    consonant = spellings[0]
+    for named in spellings {
+      for written in spellings {
+        (name, text) = ("{named}{consonant}", "{written}{consonant}")
+        for typed in [text, unicode.nfkd(text), text.replace("ー", "ｰ")] {
+          expect mentions(typed, name) == (written == named)
+        }
+      }
+    }
+  }
+}
+
+// A name can't end between a consonant and its vowel sign, and nor does a sign end a word.
+expect not mentions("กรุง", "กร")
+expect not mentions("टाटा", "टाट")
+expect not mentions("टाटा", "टा")
+expect mentions("ソニー", "ソニ")  // The long-vowel mark is a word, as each kana is.
+
+test "accents, vowel points and the other marks that aren't vowel signs are ignored" {
+  for code in 0..=0x10_ffff {
+    c = Char.of(u32(code)) else continue
+    if unicode.category(c) is not :nonspacing_mark | :spacing_mark | :enclosing_mark { continue }
+
+    // No name is hidden by a mark at its end. Greek's subscript iota is read as a letter.
+    if c == '\u{345}' { continue }
+    expect mentions("Acme{c}", "Acme") and not has_words("{c}")
+    if unicode.script(c) is :inherited | :cyrillic | :arabic | :hebrew {
+      expect mentions("ب{c}ب", "بب")
+    }
+  }
+
+  // A nukta, a virama, an anusvara, a Thai tone mark and a Japanese voicing mark
+  for (text, name) in [("ज़ी", "जी"), ("बैंक्", "बैक"), ("ดี้", "ดี"), ("バー", "ハー")] {
+    expect mentions(text, name) and mentions(name, text)
+  }
+}
+
+expect not has_words("ーｰ")
+
 // The rest of this file makes names and texts from a few words, types each in any style, and knows
 // from the plain words whether there's a mention. The words overlap, so many are near misses.
 type Word = sea | shell | seashell | shells | s | ampersand | three
