@@ -59,6 +59,11 @@ These fill in the details:
   punctuation, and "&" is "and". "Rolls Royce" is "Rolls-Royce", but "seashell" isn't "Shell".
 - A soft hyphen or a word joiner never begins or ends a word. Any other invisible character, such as a
   zero-width space, parts words.
+- Vowel signs count in the relatives of Indian scripts and Thai too, such as Sinhala, Tibetan, Lao, Khmer
+  and Burmese. Other marks are ignored as accents are, such as a nukta, a virama, an anusvara or a tone
+  mark. The exception is Sinhala's virama, which also lengthens vowels.
+- A name never ends between a consonant and its vowel sign, but may end before a long-vowel mark. A vowel
+  sign or a long-vowel mark isn't a name by itself.
 - A Latin name is found even if it touches a word in a script that has no capitals, such as Arabic.
 - Any run of white space splits a name into parts, including a tab or a no-break space. A short name has
   one space between its parts, and keeps their punctuation, so "Tesla, Inc." shows "Tesla,".

@@ -169,6 +169,9 @@ The rule guesses nothing else, and neither list is shortened. So these still nee
   any other invisible character, such as a zero-width space.
 - Anything shorter than the short name: "Lloyds" for "Lloyds Banking Group plc", "Sage" for "The Sage
   Group plc", or "Merck" for "Merck and Co", whose short name is "Merck and".
+- A spelling with other vowels. The vowel signs of Indian scripts and Thai are part of a spelling, and so
+  is the Japanese long-vowel mark, even where it's typed for a dash. So "コンピュータ" doesn't mention
+  "コンピューター". Accents, and the optional vowel points of Arabic and Hebrew, are ignored.
 - Tickers, inflections, misspellings and look-alike letters from other alphabets.
 - A name whose "&" is left out, as in "ATT", or that has markup such as `&amp;` or "[1]" inside it.
 
@@ -252,8 +255,8 @@ comparison of ranks.
 
 **Only tested:**
 - The rest of finding companies: searching both the title and the body, splitting them into words,
-  ignoring case, accents, soft hyphens and word joiners, reading signs both ways, short names, and the index
-  of names. The tests draw spellings, endings and near misses, and try every character.
+  ignoring case, accents, soft hyphens and word joiners but not vowels, reading signs both ways, short names,
+  and the index of names. The tests draw spellings, endings and near misses, and try every character.
 - Which lists a request to save a company leaves out, the order of former names, and when a rename is
   refused. Drawn histories of saves check that the search loses no name that wasn't removed.
 - Which names a company is found by. Their counts and quotes are compared with a slow model.

@@ -30,8 +30,7 @@
 // 15. Saving a company loses no name: the claim on `CompanyUpdate.applied_to` in register.stet,
 //    and for a rename, `State.rules`.
 // 16. A soft hyphen or a word joiner changes no mention: only tests, which put one at every
-//     position
-//    of drawn notes and names.
+//    position of drawn notes and names.
 
 import cores
 import settings

@@ -8,6 +8,7 @@
 // texts and names are each read twice: without their signs, and with those spelled out.
 import text_search
 import unicode
+import ./vowels
 
 // A part of a text, in bytes.
 pub data Span { start: Int, end: Int }
@@ -15,7 +16,8 @@ pub data Span { start: Int, end: Int }
 // A text's words as they're compared, and where each one was typed.
 pub data Reading { words: List<Text> = [], spans: List<Span> = [] }
 
-pub fn has_words(name: Str) -> Bool { not words(name, :skipped).is_empty() }
+// A vowel sign or a long-vowel mark isn't a name by itself.
+pub fn has_words(name: Str) -> Bool { words(name, :skipped).any(word => has_letter_or_digit(word)) }
 
 // If this is written out in `has_words`, two rules in `State.rules` lose their proofs.
 fn words(text: Str, signs: Signs) -> List<Text> { reading_of(text, signs).words }
@@ -142,6 +144,8 @@ type CharKind =
   | caseless
   | digit
   | whole_word
+  | vowel_sign
+  | long_vowel
   | ampersand
   | plus
   | sign
@@ -167,8 +171,13 @@ fn kind_of(c: Char) -> CharKind {
     :other_letter => if may_lack_spaces(unicode.script(c)) { :whole_word } else { :caseless }
     :decimal_number => :digit
     :letter_number => :whole_word
+    :modifier_letter if c is 'ー' | 'ｰ' => :long_vowel
     :modifier_letter | :other_number | :other_symbol | :currency_symbol => :sign
-    :nonspacing_mark | :spacing_mark | :enclosing_mark => :accent
+    :nonspacing_mark | :spacing_mark | :enclosing_mark => if vowels.is_vowel_sign(c) {
+      :vowel_sign
+    } else {
+      :accent
+    }
     else => :gap
   }
 }
@@ -189,6 +198,13 @@ fn reading_of(text: Str, signs: Signs) -> Reading {
     if kind is :joiner { continue }
     previous_end = replace(edit end, at + c.utf8_size())
     if kind is :accent { continue }
+
+    // No name ends between a consonant and its vowel. A Latin word has no such vowel to take.
+    if kind is :vowel_sign and previous is :caseless | :whole_word {
+      word.push_char(c)
+      continue
+    }
+
     if kind != previous or kind is not :letter | :caseless | :digit {
       found.end_word(edit word, Span { start, end: previous_end })
       start = at
