@@ -182,3 +182,20 @@ test "a note that leaves out the plc gets the company's hold, and then its discl
     expect bank.uk_client.get("/editions/{id}").json_at("disclosures") == `["We make a market."]`
   })
 }
+
+test "a Turkish disclosure isn't attached again in capitals" {
+  texts: List<Text> = [
+    "Bu rapor yatırım tavsiyesi değildir.",
+    "BU RAPOR YATIRIM TAVSİYESİ DEĞİLDİR.",
+    "This is not advice.",
+    "THIS IS NOT ADVICE.",
+    "Bu rapor yatırım tavsiyesi degildir.",
+  ]
+
+  with_bank(bank => {
+    for text in texts { _ = bank.record("/disclosure-rules", disclosure(text)) }
+    id = bank.submit("Sales rose.")
+    expect bank.release(id, ["uk"]).status() == 200
+    expect bank.uk_disclosures(id) == json.encode([texts[0], texts[2], texts[4]])
+  })
+}
