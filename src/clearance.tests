@@ -60,12 +60,37 @@ test "no invisible character makes a different disclosure, wherever it is" {
   }
 }
 
+test "every character is the same wording in either case, and however its accents are typed" {
+  for code in 0..=0x10_ffff {
+    c = Char.of(u32(code)) else continue
+    text = "{c}"
+    for other in [unicode.upper(text), unicode.lower(text), unicode.nfd(text)] {
+      if other != text { expect attached([text, other]) == [text] }
+    }
+  }
+}
+
+test "i, ı, I and İ are one letter, whose accents count, as a dot does on any other" {
+  spellings = ["i", "ı", "I", "İ", "I\u{307}", "i\u{307}"]
+  (first, second) = (each(spellings), each(spellings))
+  others: List<Text> = ["{first}z\u{307}", "{first}z", "j\u{307}", "j"]
+  expect attached(others) == others
+
+  accents = ["", "\u{301}", "\u{302}", "\u{308}", "\u{323}", "\u{328}"]
+  texts = accents.map(accent => "k{first}{accent}r")
+  expect attached(texts + accents.map(accent => unicode.nfc("k{second}{accent}r"))) == texts
+}
+
+expect attached(["In Maßen.", "In Massen."]) == ["In Maßen."]
+
 table Word | lower: Str | upper: Str {
   no       | "not"      | "NOT"
   able     | "able"     | "Able"
   notable  | "notable"  | "NOTABLE"
   plain    | "pena"     | "PENA"
   accented | "peña"     | "PEÑA"
+  turkish  | "kırmızı"  | "KIRMIZI"
+  dotted   | "değil"    | "DEĞİL"
 }
 
 table Space | text: Str {
