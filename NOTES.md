@@ -82,8 +82,9 @@ These fill in the details:
 - Links between the same two companies add up while they overlap, and a company's stakes may total
   over 100%, so that stale data never stops a takeover being recorded.
 - Disclosures that differ only in case, in the spacing around their words, or in invisible characters
-  such as a soft hyphen, are one. Any other difference counts, even an accent, a comma or a curly
-  apostrophe. They're listed in the order that their rules were added.
+  such as a soft hyphen, are one. Ignoring case makes i, ı, I and İ one letter, and "ß" "ss". Any other
+  difference counts, even an accent, a comma or a curly apostrophe. They're listed in the order that their
+  rules were added.
 - Analysts aren't shown mentions, disclosures or quiet periods either.
 - A note with no `regions` is meant for those that exist when it's submitted or revised.
 - A note is pending while any of its regions is. A release takes all the regions that it names, or none.

@@ -128,6 +128,10 @@ Bodies are JSON, and `?` marks a field that may be left out. `POST /login` takes
 - An error is `{"error", "message"}`. A release gets 409 `held`, `wrong_version` or `not_pending`.
 - To retry a write safely, send an `idempotency-key` header. `GET /healthz` is for monitors.
 
+Disclosures that differ only in case appear once. Their language isn't known, so i, ı, I and İ are one letter,
+and "ß" is "ss". An edition has only the first of two that differ just in those, even if they mean different
+things, as "in Maßen" and "in Massen" do. Reword one of them to get both.
+
 NOTES.md has the decisions that SPEC.md left open.
 
 ## Correcting a title

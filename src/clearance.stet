@@ -166,14 +166,29 @@ fn covers(regions: Regions?, region: Code) -> Bool {
   regions is not some(listed) or listed.has(region)
 }
 
-// Two disclosures are the same if they differ only in case, spacing and invisible characters.
+// Two disclosures are the same if they differ only in case, spacing and invisible characters. Any
+// of them may be in Turkish, which pairs i with İ and ı with I, so all four are one letter.
 fn wording(text: Str) -> Text {
   var visible = ""
   for c in text.chars {
-    if not unicode.is_default_ignorable(c) { visible.push_char(c) }
+    if not unicode.is_default_ignorable(c) {
+      visible.push_char(if c is 'ı' | 'İ' { 'i' } else { c })
+    }
   }
 
-  unicode.name_key(unicode.words(visible).join(" "))
+  key = unicode.name_key(unicode.words(visible).join(" "))
+  if key.contains("\u{307}") { without_dots_on_i(key) } else { key }
+}
+
+// İ may also be typed as an I and a combining dot, with other accents before or after that.
+fn without_dots_on_i(key: Str) -> Text {
+  var plain = "", is_on_i = false
+  for c in unicode.nfd(key).chars {
+    if unicode.category(c) is not :nonspacing_mark { is_on_i = c == 'i' }
+    if not (is_on_i and c == '\u{307}') { plain.push_char(c) }
+  }
+
+  unicode.nfc(plain)
 }
 
 // The harm: while the bank advises on a deal, a note about the company or one that it owns outright

@@ -63,7 +63,7 @@ test "no invisible character makes a different disclosure, wherever it is" {
 test "every character is the same wording in either case, and however its accents are typed" {
   for code in 0..=0x10_ffff {
     c = Char.of(u32(code)) else continue
-    text = "{c}"
+    text = "1 {c}"  // A space by itself would be refused as blank.
     for other in [unicode.upper(text), unicode.lower(text), unicode.nfd(text)] {
       if other != text { expect attached([text, other]) == [text] }
     }
