@@ -275,7 +275,7 @@ comparison of ranks.
   of the entries that come with one, of a quiet period or of a ruling. Supervisors get the same replies
   for a deal, or an inclusion that brings one, as for a quiet period in every region.
 - Which administrators may manage each other, in drawn histories of restarts, disables, enables and resets.
-- That data from before short names, administrators' ranks and rulings still opens, with its editions
-  unchanged.
+- That data from before short names, administrators' ranks, rulings and former names still opens, with its
+  editions unchanged.
 - Races, crashes and disk failures, and a note of the largest size against 10,000 companies, with a
   ruling on each.
