@@ -1,11 +1,7 @@
 # Notes
 
 ## Open questions
-- **Should a title be correctable once some of its regions are out?** It isn't: a new title then gets 409
-  `already_released`, as a revision does. The ticket allows a correction for as long as a note is pending,
-  and shows it wherever the title is, but that would change what clients have read, against rule 5. So
-  the regions that are left go out with the typo, or are withdrawn and sent as a new note. If regions may
-  have different titles, each edition could keep the one that it was released with.
+None.
 
 ## Rules that must always hold
 1. No edition is released while a restriction holds it, judged at the moment of release.
@@ -53,6 +49,12 @@ The owner has decided these:
 - An analyst may have 1,000 pending notes, or about 200 MB, with no quota in bytes.
 - Disabling an administrator leaves other accounts as they are, including those that they added or reset.
 - An inclusion stays with its one note, and doesn't follow the words into a new one.
+- A note has one title in every region, so a new title gets 409 `already_released` once any edition is out.
+- A link that's sent twice counts twice, unless it has the same `idempotency-key`.
+- A `PUT` replaces the whole of a link, a restriction or a disclosure rule. So a rule that's reworded
+  without its `threshold` no longer reaches subsidiaries.
+- Ordinary words may join into a name, so "We met a supplier" mentions Meta, and nothing points that out.
+- `GET /healthz` gives 200 even while nothing can be saved.
 
 These fill in the details:
 - A name is found in the title or the body as whole words, whatever its case, accents, spacing and
@@ -99,5 +101,6 @@ These fill in the details:
   has a higher rank than the others.
 - A body may have 200,000 bytes, a disclosure 10,000, and a title, a name or a reason 300. There may
   be 250 regions, and 200 aliases and 200 former names for a company.
-- A release that would take over about a second of computing gets 422, and saves nothing. One whose
-  disclosures total over 64 MiB across its regions gets 413, and has to name fewer at a time.
+- A release that would take over about a second of computing gets 422, and saves nothing. Links that have
+  lapsed count toward that time. One whose disclosures total over 64 MiB across its regions gets 413, and
+  has to name fewer at a time.
