@@ -1,7 +1,9 @@
 # Notes
 
 ## Open questions
-None.
+- **Should vowel signs count in Sinhala, Tibetan, Lao, Khmer, Burmese and the like?** They do. The ticket
+  names only Indian scripts and Thai, but their relatives had the same false matches. The cost is the same
+  too: a note that spells a name with other vowels isn't held without an alias.
 
 ## Rules that must always hold
 1. No edition is released while a restriction holds it, judged at the moment of release.
@@ -61,9 +63,8 @@ These fill in the details:
   punctuation, and "&" is "and". "Rolls Royce" is "Rolls-Royce", but "seashell" isn't "Shell".
 - A soft hyphen or a word joiner never begins or ends a word. Any other invisible character, such as a
   zero-width space, parts words.
-- Vowel signs count in the relatives of Indian scripts and Thai too, such as Sinhala, Tibetan, Lao, Khmer
-  and Burmese. Other marks are ignored as accents are, such as a nukta, a virama, an anusvara or a tone
-  mark. The exception is Sinhala's virama, which also lengthens vowels.
+- Marks that aren't vowel signs are ignored as accents are, such as a nukta, a virama, an anusvara or a tone
+  mark. But the ring in Thai and Lao "am" counts, and so does Sinhala's virama, which also lengthens vowels.
 - A name never ends between a consonant and its vowel sign, but may end before a long-vowel mark. A vowel
   sign or a long-vowel mark isn't a name by itself.
 - A Latin name is found even if it touches a word in a script that has no capitals, such as Arabic.

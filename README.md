@@ -170,7 +170,7 @@ Companies that were saved before there were short names are shortened too, so go
 The rule guesses nothing else, and neither list is shortened. So these still need an alias:
 - A name without an ending that isn't listed, or isn't a part by itself: "Nokia" for "Nokia Oyj", or
   "Acme" for "Acme Co.,Ltd.", "Acme S. A." or "Acme (Holdings) Ltd". An ending is also missed if it has
-  any other invisible character, such as a zero-width space.
+  an invisible character that isn't a soft hyphen or a word joiner, such as a zero-width space.
 - Anything shorter than the short name: "Lloyds" for "Lloyds Banking Group plc", "Sage" for "The Sage
   Group plc", or "Merck" for "Merck and Co", whose short name is "Merck and".
 - A spelling with other vowels. The vowel signs of Indian scripts and Thai are part of a spelling, and so
@@ -245,8 +245,8 @@ The rules below rest on three jobs that are only tested:
   Analysts and clients do see what has been released, which depends on it, and timing isn't covered.
 - One step of the search, which joins neighbouring words to look them up, uses only whole words, and
   skips no run of them that the index of names says could be a name.
-- A company that's saved again keeps every name that it had, unless the request sends a list without that
-  name, or turns `shorten` off and so drops the short name.
+- A company that's saved again keeps every name that it had, unless the request replaces a list that had
+  that name, or turns `shorten` off and so drops the short name. Finding it by them is only tested.
 - A new administrator's rank is above that of every account that it's compared with. That those are all
   of the accounts, and that a lower rank can't manage a higher one, are only tested.
 
