@@ -1,10 +1,5 @@
 # Notes
 
-## Open questions
-- **Should vowel signs count in Sinhala, Tibetan, Lao, Khmer, Burmese and the like?** They do. The ticket
-  names only Indian scripts and Thai, but their relatives had the same false matches. The cost is the same
-  too: a note that spells a name with other vowels isn't held without an alias.
-
 ## Rules that must always hold
 1. No edition is released while a restriction holds it, judged at the moment of release.
 2. A restriction reaches every company that the restricted one controls, and no other.
@@ -57,6 +52,8 @@ The owner has decided these:
   without its `threshold` no longer reaches subsidiaries.
 - Ordinary words may join into a name, so "We met a supplier" mentions Meta, and nothing points that out.
 - `GET /healthz` gives 200 even while nothing can be saved.
+- Vowel signs count in the relatives of Indian scripts and Thai too, such as Sinhala, Tibetan, Lao, Khmer
+  and Burmese.
 
 These fill in the details:
 - A name is found in the title or the body as whole words, whatever its case, accents, spacing and
