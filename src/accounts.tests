@@ -114,6 +114,16 @@ test "an administrator who has left is shut out by one that a restart adds" {
   })
 }
 
+test "disabling an administrator leaves the accounts that they added working" {
+  with_server(() => {
+    root = person("root")
+    cora = added(root.client, "cora", "compliance")
+    expect new_admin("rita").tries(:disable, root.id) == 204
+    expect cora.get("/restrictions").status() == 200
+    expect try_login("cora", "cora password").status() == 200
+  })
+}
+
 type AdminName = root | rita | sam | tom
 
 // `by` and `on` count round the administrators that there are so far.

@@ -183,6 +183,25 @@ test "a link is added, ended and removed" {
   })
 }
 
+test "a link that's sent twice counts twice, unless it has the same idempotency-key" {
+  with_bank(bank => {
+    bank.add_companies(["acme", "bolt"])
+    _ = bank.record("/restrictions", deal("acme"))
+    id = bank.submit("Buy Bolt.")
+    stake = link("acme", "bolt", "30")
+
+    retrying = bank.compliance.with_header("idempotency-key", "acme-in-bolt")
+    (first, second) = (retrying.post("/links", stake), retrying.post("/links", stake))
+    expect first.status() == 201 and second.status() == 201 and second.body == first.body
+    expect bank.compliance.get("/links").int_at("items.size") == 1
+    expect bank.held_regions(id) == []
+
+    _ = bank.record("/links", stake)
+    expect bank.compliance.get("/links").int_at("items.size") == 2
+    expect bank.held_regions(id) == ["uk", "us"]
+  })
+}
+
 test "a link that makes no sense is refused" {
   with_bank(bank => {
     bank.add_companies(["acme", "bolt"])

@@ -78,6 +78,33 @@ test "an edition has the disclosures of its release, and later rules and deals l
   })
 }
 
+test "a disclosure is attached even if the analyst typed it, and the body is left alone" {
+  with_bank(bank => {
+    bank.add_companies(["acme", "bolt"])
+    _ = bank.record("/links", link("acme", "bolt", "100"))
+    _ = bank.record("/disclosure-rules", disclosure("We advise Acme.", "acme", threshold: 50))
+    id = bank.submit("Buy Bolt. We advise Acme.")
+    expect bank.release(id, ["uk"]).status() == 200
+    expect bank.uk_client.get("/editions/{id}").text_at("body") == "Buy Bolt. We advise Acme."
+    expect bank.uk_disclosures(id) == `["We advise Acme."]`
+  })
+}
+
+test "a rule that's reworded without its threshold no longer reaches a subsidiary" {
+  with_bank(bank => {
+    bank.add_companies(["acme", "bolt"])
+    _ = bank.record("/links", link("acme", "bolt", "100"))
+    rule = bank.record("/disclosure-rules", disclosure("We advise Acme.", "acme", threshold: 50))
+    id = bank.submit("Buy Bolt.")
+    expect bank.release(id, ["uk"]).status() == 200
+
+    expect bank.compliance.put(rule, disclosure("We act for Acme.", "acme")).status() == 200
+    expect bank.release(id, ["us"]).status() == 200
+    expect bank.uk_disclosures(id) == `["We advise Acme."]`
+    expect bank.us_client.get("/editions/{id}").json_at("disclosures") == "[]"
+  })
+}
+
 test "a disclosure that was pasted with invisible characters isn't shown a second time" {
   with_bank(bank => {
     for text in ["Not advice.", "\u{feff}Not advice.", "Not ad\u{ad}vice.", "Not advice.\u{200b}"] {

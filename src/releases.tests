@@ -103,6 +103,46 @@ test "after a release, the analyst can only withdraw what's still pending" {
   })
 }
 
+test "a revision with no regions is for all that exist, and withdrawing the rest ends its review" {
+  with_bank(bank => {
+    ann = bank.analyst
+    id = ann.post("/notes", `{"title":"Note","body":"Buy.","regions":["uk"]}`).text_at("id")
+    expect bank.compliance.put("/regions/eu", `{"name":"Europe"}`).status() == 201
+    revised = ann.put("/notes/{id}", draft("Note", "Sell."))
+    expect revised.int_at("version") == 2 and revised.json_at("pending") == `["eu","uk","us"]`
+
+    expect bank.release(id, ["uk"], version: 2).status() == 200
+    expect ann.delete("/notes/{id}").status() == 204
+    note = ann.get("/notes/{id}")
+    expect note.text_at("status") == "released"
+    expect note.json_at("pending") == "[]" and note.json_at("released") == `["uk"]`
+    expect bank.supervisor.get("/reviews?status=released").text_at("items.0.id") == id
+    expect bank.supervisor.get("/reviews").json_at("items") == "[]"
+  })
+}
+
+test "a note that's out everywhere refuses a release, a ruling and a title, and says why" {
+  with_bank(bank => {
+    bank.add_companies(["acme"])
+    id = bank.submit("Buy.")
+    expect bank.release(id, ["uk", "us"]).status() == 200
+
+    again = bank.release(id, ["uk", "us"])
+    expect refusal(again) == "409 not_pending"
+    expect again.text_at("message") == "the note isn't pending in every one of those regions"
+
+    for reply in [bank.rule(id, "include", "acme"), bank.correct(id, "Results")] {
+      expect refusal(reply) == "409 not_pending"
+      expect reply.text_at("message") == "the note isn't pending in any region"
+    }
+
+    for reply in [bank.release(id, ["uk"], version: 2), bank.rule(id, "include", "acme", 2)] {
+      expect refusal(reply) == "409 wrong_version"
+      expect reply.text_at("message") == "that isn't the note's latest version"
+    }
+  })
+}
+
 test "when two releases and a revision race, exactly one succeeds" {
   with_bank(bank => {
     id = bank.submit("Buy.")

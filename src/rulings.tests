@@ -202,6 +202,18 @@ test "an inclusion holds a note that doesn't name the company, through revisions
   })
 }
 
+test "an inclusion doesn't follow its words into another note" {
+  with_bp_and_tesco(bank => {
+    _ = bank.record("/restrictions", deal("tesco"))
+    first = bank.submit("Buy the grocer.")
+    expect bank.rule(first, "include", "tesco").status() == 201
+    expect bank.held_regions(first) == ["uk", "us"]
+
+    expect bank.release(bank.submit("Buy the grocer."), ["uk", "us"]).status() == 200
+    expect bank.held_regions(first) == ["uk", "us"]
+  })
+}
+
 test "a deal reaches a subsidiary that counts, even if the deal's own company is excluded" {
   with_bp_and_tesco(bank => {
     bank.save_company("castrol", "Castrol Ltd")
