@@ -1,5 +1,5 @@
 import tasks
-import server/scenarios { Reply }
+import server/scenarios
 import ./scenes { Bank, deal, disclosure, link, quiet_period, refusal, restart, with_bank }
 
 with scenarios
@@ -50,29 +50,26 @@ test "a company has no short name for as long as shorten is false" {
   })
 }
 
-fn Bank.save(self, company: Str) -> Reply { @compliance.put("/companies/x", company) }
-
-fn Bank.saved(self) -> Reply { @compliance.get("/companies/x") }
-
 test "a deal holds a note on a company's old name, until that's removed" {
   with_bank(bank => {
-    expect bank.save(`{"name":"Royal Mail plc","aliases":["RMG"]}`).json_at("former_names") == "[]"
+    cora = bank.compliance
+    expect bank.save_company("x", "Royal Mail plc", ["RMG"]).json_at("former_names") == "[]"
     _ = bank.record("/restrictions", deal("x"))
     id = bank.submit("Buy Royal Mail")
     expect bank.held_regions(id) == ["uk", "us"]
 
     name = `{"name":"International Distribution Services plc",`
     for _ in 0..2 {
-      reply = bank.save(name + `"aliases":["IDS"]}`)
+      reply = cora.put("/companies/x", name + `"aliases":["IDS"]}`)
       expect reply.json_at("aliases") == `["IDS"]`
       expect reply.json_at("former_names") == `["Royal Mail plc","Royal Mail"]`
       if each(false, true) { restart() }
-      expect bank.saved().body == reply.body
+      expect cora.get("/companies/x").body == reply.body
       expect bank.held_regions(id) == ["uk", "us"] and bank.matched(id) == ["x: Royal Mail"]
       expect refusal(bank.release(id, ["uk"])) == "409 held"
     }
 
-    forgotten = bank.save(name + `"former_names":[]}`)
+    forgotten = cora.put("/companies/x", name + `"former_names":[]}`)
     expect forgotten.json_at("former_names") == "[]" and forgotten.json_at("aliases") == `["IDS"]`
     expect bank.release(id, ["uk"]).status() == 200
   })
@@ -88,17 +85,18 @@ test "any change of name adds the old name and short name, unless exactly that t
   )
 
   with_bank(bank => {
-    for name in names { bank.save_company("x", name) }
-    expect bank.saved().json_at("former_names") == expected
+    for name in names { _ = bank.save_company("x", name) }
+    expect bank.compliance.get("/companies/x").json_at("former_names") == expected
   })
 }
 
 test "former names that are sent come before the rename's, and aren't shortened" {
   with_bank(bank => {
-    expect bank.save(`{"name":"Next plc","shorten":false}`).status() == 201
+    cora = bank.compliance
+    expect cora.put("/companies/x", `{"name":"Next plc","shorten":false}`).status() == 201
     _ = bank.record("/restrictions", deal("x"))
-    expect bank.save(`{"name":"Dune","former_names":["Hepworth Ltd"]}`).json_at("former_names")
-      == `["Hepworth Ltd","Next plc"]`
+    renamed = cora.put("/companies/x", `{"name":"Dune","former_names":["Hepworth Ltd"]}`)
+    expect renamed.json_at("former_names") == `["Hepworth Ltd","Next plc"]`
     expect bank.held_regions(bank.submit("Buy Hepworth Ltd")) == ["uk", "us"]
     expect bank.release(bank.submit("Buy Hepworth next year"), ["uk"]).status() == 200
   })
@@ -111,14 +109,15 @@ fn acme_with_former_names(count: Int) -> Text {
 
 test "a rename that would make over 200 former names saves nothing" {
   with_bank(bank => {
-    expect bank.save(acme_with_former_names(201)).status() == 400
-    saved = bank.save(acme_with_former_names(199)).body
-    expect bank.save(`{"name":"Bolt","aliases":["B"]}`).status() == 400
-    expect bank.saved().body == saved
+    cora = bank.compliance
+    expect cora.put("/companies/x", acme_with_former_names(201)).status() == 400
+    saved = cora.put("/companies/x", acme_with_former_names(199)).body
+    expect cora.put("/companies/x", `{"name":"Bolt","aliases":["B"]}`).status() == 400
+    expect cora.get("/companies/x").body == saved
 
-    expect bank.save(acme_with_former_names(198)).status() == 200
+    expect cora.put("/companies/x", acme_with_former_names(198)).status() == 200
     for _ in 0..2 {
-      renamed = bank.save(`{"name":"Bolt"}`)
+      renamed = cora.put("/companies/x", `{"name":"Bolt"}`)
       expect renamed.status() == 200 and renamed.int_at("former_names.size") == 200
     }
   })
@@ -126,18 +125,20 @@ test "a rename that would make over 200 former names saves nothing" {
 
 test "a deal holds a note on an alias, until that's removed" {
   with_bank(bank => {
-    expect bank.save(`{"name":"Quux Bank","aliases":["QB"]}`).status() == 201
+    cora = bank.compliance
+    expect cora.put("/companies/x", `{"name":"Quux Bank","aliases":["QB"]}`).status() == 201
     _ = bank.record("/restrictions", deal("x"))
     id = bank.submit("Buy QB")
     expect bank.held_regions(id) == ["uk", "us"]
 
-    kept = bank.save(`{"name":"Quux Bank","shorten":false}`)
+    kept = cora.put("/companies/x", `{"name":"Quux Bank","shorten":false}`)
     expect refusal(bank.release(id, ["uk"])) == "409 held"
     expect kept.json_at("aliases") == `["QB"]` and kept.json_at("former_names") == "[]"
 
-    expect bank.save(`{"name":"Quux Bank","aliases":[]}`).json_at("shorten") == "true"
+    expect cora.put("/companies/x", `{"name":"Quux Bank","aliases":[]}`).json_at("shorten")
+      == "true"
     expect bank.release(id, ["uk"]).status() == 200
-    expect bank.compliance.put("/companies/new", `{"name":"New"}`).json_at("aliases") == "[]"
+    expect cora.put("/companies/new", `{"name":"New"}`).json_at("aliases") == "[]"
   })
 }
 
@@ -326,11 +327,12 @@ fn Save.removes(self, name: Text, shown: json.Doc) -> Bool {
 test "a company is found by each name that it had, unless a request removes it" (saves: Saves) {
   set_time_limit(120s)
   with_bank(bank => {
-    bank.save_company("x", "Acme plc", ["QB"])
+    cora = bank.compliance
+    _ = bank.save_company("x", "Acme plc", ["QB"])
     id = bank.submit("Acme plc, Bolt Ltd, Crux and QB")
     for save in saves {
-      (shown, found) = (json.parse(bank.saved().body), bank.matched(id))
-      expect bank.save(save.body()).status() == 200
+      (shown, found) = (json.parse(cora.get("/companies/x").body), bank.matched(id))
+      expect cora.put("/companies/x", save.body()).status() == 200
       still_found = bank.matched(id)
       for lost in found.filter(entry => not still_found.has(entry)) {
         expect save.removes(lost.trim_prefix("x: "), shown)

@@ -178,7 +178,7 @@ test "when a correction races a release, exactly one succeeds" {
 
 // Whether a deal on the company with this name stops the release of a note with this body.
 fn Bank.deal_holds(self, name: Str, body: Str) -> Bool {
-  expect @compliance.put("/companies/x", json.object().put("name", name).finish()).status() == 201
+  expect @save_company("x", name).status() == 201
   _ = @record("/restrictions", deal("x"))
   reply = @release(@submit(body), ["uk"])
   reply.status() != 200 and reply.text_at("error") == "held"
@@ -209,7 +209,7 @@ test "a deal holds a note in Arabic or Hebrew that attaches a prefix to a Latin 
 test "a note that leaves out the plc gets the company's hold, and then its disclosure once" {
   body = each("Buy Tesco.", "Tesco PLC: buy Tesco.")
   with_bank(bank => {
-    expect bank.compliance.put("/companies/tesco", `{"name":"Tesco PLC"}`).status() == 201
+    expect bank.save_company("tesco", "Tesco PLC").status() == 201
     restriction = bank.record("/restrictions", deal("tesco"))
     _ = bank.record("/disclosure-rules", disclosure("We make a market.", "tesco"))
     id = bank.submit(body)

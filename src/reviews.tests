@@ -51,8 +51,7 @@ test "an alias that's added after a note was submitted counts" {
     _ = bank.record("/restrictions", deal("acme"))
     id = bank.submit("Buy ACM.L.")
     expect bank.held_regions(id) == []
-    expect bank.compliance.put("/companies/acme", `{"name":"Acme","aliases":["ACM.L"]}`).status()
-      == 200
+    expect bank.save_company("acme", "Acme", ["ACM.L"]).status() == 200
     expect bank.held_regions(id) == ["uk", "us"]
   })
 }
@@ -129,8 +128,8 @@ test "findings show what the search matched" {
 
 test "there's a match for each company and each different name, in order" {
   with_bp_and_tesco(bank => {
-    bank.save_company("bp", "BP p.l.c.", ["bp", "BP", "Amoco", "B.P.", "bp"])
-    bank.save_company("banco", "Banco Popular", ["BP"])
+    _ = bank.save_company("bp", "BP p.l.c.", ["bp", "BP", "Amoco", "B.P.", "bp"])
+    _ = bank.save_company("banco", "Banco Popular", ["BP"])
     id = bank.submit("Tesco over BP plc, by 20bp.")
     expect bank.matched(id)
       == ["banco: BP", "bp: B.P.", "bp: BP", "bp: BP p.l.c.", "bp: bp", "tesco: Tesco"]
@@ -142,8 +141,8 @@ test "there's a match for each company and each different name, in order" {
 
 test "quotes are as the analyst typed them, with the title's first" {
   with_bp_and_tesco(bank => {
-    bank.save_company("ing", "ING Group")
-    bank.save_company("nestle", "Nestle SA")
+    _ = bank.save_company("ing", "ING Group")
+    _ = bank.save_company("nestle", "Nestle SA")
     (title, body) = ("Growth in G7", "NESTLÉ's bank is I.N.G.")
     id = bank.analyst.post("/notes", draft(title, body)).text_at("id")
     ing = match_json("ing", "ING", 2, [title, body])
@@ -163,7 +162,7 @@ test "quotes are as the analyst typed them, with the title's first" {
 // Adds companies whose codes are c0, c1 and so on, each with a deal and a disclosure.
 fn Bank.add_deals(self, names: [Str]) {
   for n, name in names {
-    @save_company("c{n}", name)
+    _ = @save_company("c{n}", name)
     _ = @record("/restrictions", deal("c{n}"))
     _ = @record("/disclosure-rules", disclosure("We advise {name}.", "c{n}"))
   }

@@ -216,7 +216,7 @@ test "an inclusion doesn't follow its words into another note" {
 
 test "a deal reaches a subsidiary that counts, even if the deal's own company is excluded" {
   with_bp_and_tesco(bank => {
-    bank.save_company("castrol", "Castrol Ltd")
+    _ = bank.save_company("castrol", "Castrol Ltd")
     _ = bank.record("/links", link("bp", "castrol", "60"))
     _ = bank.record("/restrictions", deal("bp"))
     named = bank.submit("Castrol gains 20bp.")
@@ -236,20 +236,20 @@ test "an exclusion covers only the names that were found, exactly as they were w
     id = bank.submit("Aral gains 20bp.")
     expect bank.rule(id, "exclude", "bp").status() == 201
     expect bank.held_regions(id) == []
-    bank.save_company("bp", "Bp plc")
+    _ = bank.save_company("bp", "Bp plc")
     expect bank.held_regions(id) == ["uk", "us"]
-    bank.save_company("bp", "BP plc")
+    _ = bank.save_company("bp", "BP plc")
     expect bank.held_regions(id) == ["uk", "us"] and bank.matched(id) == ["bp: BP", "bp: Bp"]
     forgetting = `{"name":"BP plc","aliases":["Amoco"],"former_names":[]}`
     expect bank.compliance.put("/companies/bp", forgetting).status() == 200
     expect bank.held_regions(id) == []
 
-    bank.save_company("bp", "BP plc", ["Aral"])
+    _ = bank.save_company("bp", "BP plc", ["Aral"])
     expect bank.held_regions(id) == ["uk", "us"]
     expect bank.matched(id) == ["bp: Aral", "bp: BP"]
     expect bank.rule(id, "exclude", "bp").json_at("names") == `["Aral","BP"]`
     expect bank.held_regions(id) == []
-    bank.save_company("bp", "BP plc")
+    _ = bank.save_company("bp", "BP plc", aliases: some([]))
     expect bank.held_regions(id) == []
   })
 }
@@ -334,7 +334,7 @@ type Firm = bp | tesco
 type Nickname = north | south | west
 type Nicknames = List<Nickname> where it.size <= 3
 type Which = Int where 0 <= it <= 1
-type Step = rule(Which, Firm, Decision) | revise(Which, Nicknames) | rename(Firm, Nicknames)
+type Step = rule(Which, Firm, Decision) | revise(Which, Nicknames) | set_aliases(Firm, Nicknames)
 type History = List<Step> where it.size <= 20
 type Standing = included | excluded(List<Nickname>)
 
@@ -369,22 +369,22 @@ fn Model.follow(edit self, step: Step) -> Bool {
       @written[note] = names
       @standings.retain((key, standing) => key.0 != note or standing is :included)
     }
-    :rename(firm, names) => @aliases[Int(firm)] = names
+    :set_aliases(firm, names) => @aliases[Int(firm)] = names
   }
 
   true
 }
 
-fn Bank.rename(self, firm: Firm, aliases: [Nickname]) {
-  @save_company(firm.name, firm.name, aliases.map(alias => "{alias}"))
+fn Bank.set_aliases(self, firm: Firm, aliases: [Nickname]) {
+  _ = @save_company(firm.name, firm.name, aliases.map(alias => "{alias}"))
 }
 
-test "whatever is ruled, revised or renamed, the right companies count" (history: History) {
+test "whatever the rulings, revisions and aliases, the right companies count" (history: History) {
   set_time_limit(5m)
   with_bp_and_tesco(bank => {
     _ = bank.record("/restrictions", deal("bp"))
     var model = Model {}
-    for firm in Firm.all { bank.rename(firm, model.aliases[Int(firm)]) }
+    for firm in Firm.all { bank.set_aliases(firm, model.aliases[Int(firm)]) }
     ids = model.written.map(names => bank.submit("Buy {names}."))
     for step in history {
       is_allowed = model.follow(step)
@@ -395,7 +395,7 @@ test "whatever is ruled, revised or renamed, the right companies count" (history
             == if is_allowed { 201 } else { 409 }
         }
         :revise(note, names) => bank.revise(ids[note], "Buy {names}.")
-        :rename(firm, names) => bank.rename(firm, names)
+        :set_aliases(firm, names) => bank.set_aliases(firm, names)
       }
 
       for note in 0..=1 {

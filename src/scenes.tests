@@ -76,12 +76,18 @@ pub fn link(owner: Str, company: Str, percent: Str, period: Str = ongoing) -> Te
   "\{\"owner\":\"{owner}\",\"company\":\"{company}\",\"percent\":{percent},\"period\":{period}}"
 }
 
+// Adds or replaces a company. It keeps its aliases, unless some list is given.
+pub fn Bank.save_company(self, code: Str, name: Str, aliases: List<Text>? = none) -> Reply {
+  var company = json.object().put("name", name)
+  if aliases is some(sent) { company = company.put("aliases", sent) }
+  reply = @compliance.put("/companies/{code}", company.finish())
+  expect reply.text_at("name") == name
+  reply
+}
+
 // Adds companies whose names are their codes.
 pub fn Bank.add_companies(self, codes: [Str]) {
-  for code in codes {
-    expect @compliance.put("/companies/{code}", json.object().put("name", code).finish()).status()
-      == 201
-  }
+  for code in codes { expect @save_company(code, code).status() == 201 }
 }
 
 // Adds an entry to the register, and returns its own path.
@@ -174,16 +180,11 @@ pub fn Bank.cover_bolt(self) -> Text {
   @submit("Buy Bolt.")
 }
 
-pub fn Bank.save_company(self, code: Str, name: Str, aliases: List<Text> = []) {
-  company = json.object().put("name", name).put("aliases", aliases).finish()
-  expect @compliance.put("/companies/{code}", company).text_at("name") == name
-}
-
 // BP is found in every note that has "20bp".
 pub fn with_bp_and_tesco(scene: fn(Bank)) {
   with_bank(bank => {
-    bank.save_company("bp", "BP p.l.c.")
-    bank.save_company("tesco", "Tesco PLC")
+    _ = bank.save_company("bp", "BP p.l.c.")
+    _ = bank.save_company("tesco", "Tesco PLC")
     _ = bank.record("/disclosure-rules", disclosure("We advise BP.", "bp"))
     _ = bank.record("/disclosure-rules", disclosure("We own Tesco.", "tesco"))
     scene(bank)

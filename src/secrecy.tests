@@ -75,7 +75,7 @@ test "analysts and clients can't tell what has happened in the register" {
       :deal_moved => cora.put(path, deal("acme", threshold: 75))
       :deal_removed => cora.delete(path)
       :target_entered => {
-        expect cora.put("/companies/crux", `{"name":"Crux","aliases":["CRX.L"]}`).status() == 201
+        expect bank.save_company("crux", "Crux", ["CRX.L"]).status() == 201
         _ = bank.record("/links", link("crux", "acme", "100"))
         _ = bank.record("/disclosure-rules", disclosure("We advise Crux.", "crux", 50))
         cora.post("/restrictions", deal("crux"))
