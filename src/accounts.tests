@@ -1,6 +1,6 @@
 import tasks
-import server/scenarios { TestClient, anonymous, as_user, kill, start }
-import ./scenes { added, signed_in, new_user, try_login, with_server }
+import server/scenarios { TestClient, anonymous, as_user, start }
+import ./scenes { added, signed_in, new_user, restart, try_login, with_server }
 
 with scenarios
 
@@ -22,8 +22,7 @@ test "only an administrator adds people" {
 test "an account survives a crash, and logging out ends a session" {
   with_server(() => {
     _ = added(signed_in("root"), "ann", "analyst")
-    kill()
-    start([])
+    restart()
     ann = signed_in("ann")
     expect ann.post("/logout", "").status() == 204
     expect ann.post("/logout", "").status() == 401

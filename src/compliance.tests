@@ -40,7 +40,7 @@ test "a company has no short name for as long as shorten is false" {
     expect cora.put("/companies/next", `{"name":"Next plc","shorten":false}`).status() == 201
     _ = bank.record("/restrictions", deal("next"))
     (on_rates, on_next) = (bank.submit("Rates rise next year."), bank.submit("Buy Next plc."))
-    if each(false, true) { scenarios.start([]) }
+    if each(false, true) { scenarios.start([]) }  // Unlike `restart`, this stops it cleanly.
     expect bank.held_regions(on_rates) == []
     expect bank.held_regions(on_next) == ["uk", "us"]
 

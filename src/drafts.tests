@@ -1,5 +1,5 @@
 import tasks
-import server/scenarios { TestClient, kill, start, wait }
+import server/scenarios { TestClient, wait }
 import ./scenes {
   Bank, added, correction, draft, refusal, restart, signed_in, with_bank, with_bp_and_tesco,
   with_server,
@@ -16,8 +16,7 @@ test "an analyst submits, revises and withdraws a note" {
 
     path = "/notes/{submitted.text_at("id")}"
     expect ann.put(path, `{"title":"Acme","body":"Sell.","regions":["us"]}`).status() == 200
-    kill()
-    start([])
+    restart()
     revised = ann.get(path)
     expect revised.int_at("version") == 2 and revised.text_at("body") == "Sell."
     expect revised.json_at("pending") == `["us"]`

@@ -54,10 +54,8 @@ test "each region's edition has its own disclosures, once each" {
 
     id = bank.submit("Bolt, Bolt and BOLT.")
     expect bank.release(id, ["uk", "us"]).status() == 200
-    expect bank.uk_client.get("/editions/{id}").json_at("disclosures")
-      == `["Not advice.","We make a market."]`
-    expect bank.us_client.get("/editions/{id}").json_at("disclosures")
-      == `["Not advice.","We make a market.","See FINRA 2241."]`
+    expect bank.uk_disclosures(id) == `["Not advice.","We make a market."]`
+    expect bank.us_disclosures(id) == `["Not advice.","We make a market.","See FINRA 2241."]`
   })
 }
 
@@ -101,7 +99,7 @@ test "a rule that's reworded without its threshold no longer reaches a subsidiar
     expect bank.compliance.put(rule, disclosure("We act for Acme.", "acme")).status() == 200
     expect bank.release(id, ["us"]).status() == 200
     expect bank.uk_disclosures(id) == `["We advise Acme."]`
-    expect bank.us_client.get("/editions/{id}").json_at("disclosures") == "[]"
+    expect bank.us_disclosures(id) == "[]"
   })
 }
 
@@ -113,6 +111,6 @@ test "a disclosure that was pasted with invisible characters isn't shown a secon
 
     id = bank.submit("Buy.")
     expect bank.release(id, ["uk"]).status() == 200
-    expect bank.uk_client.get("/editions/{id}").json_at("disclosures") == `["Not advice."]`
+    expect bank.uk_disclosures(id) == `["Not advice."]`
   })
 }

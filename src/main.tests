@@ -4,10 +4,7 @@ import tasks
 import server/access_test { Customer }
 import server/request_search
 import server/scenarios { TestClient, anonymous }
-import ./scenes {
-  Bank, added, deal, disclosure, draft, link, new_client, ongoing, open_bank, quiet_period,
-  signed_in, with_bank, with_server,
-}
+import ./scenes { deal, disclosure, link, ongoing, open_bank, quiet_period, with_bank, with_server }
 
 with scenarios
 
@@ -131,30 +128,18 @@ test "whatever fails, an acknowledged deal holds, and a release is whole or abse
 
 // A search adds several customers to one server. Here each is another team at the same bank.
 fn set_up_team(name: Str) -> Customer {
-  admin = signed_in("root")
-  compliance = added(admin, "{name}-compliance", "compliance")
-  expect compliance.put("/regions/{name}", `{"name":"Region"}`).status() == 201
-  expect admin.post("/users", new_client("{name}-client", name)).status() == 201
-  client = signed_in("{name}-client")
-  bank = Bank {
-    analyst: added(admin, "{name}-analyst", "analyst"),
-    supervisor: added(admin, "{name}-supervisor", "supervisor"),
-    uk_client: client,
-    us_client: client,
-    admin,
-    compliance,
-  }
-
+  bank = open_bank(prefix: "{name}-")
+  regions: List<Text> = ["{name}-uk", "{name}-us"]
   (parent, child) = ("{name}-parent", "{name}-child")
   bank.add_companies([parent, child])
   _ = bank.record("/links", link(parent, child, "50"))
   _ = bank.record("/disclosure-rules", disclosure("We own some.", parent, 50))
-  expect bank.release(bank.submit("Hold {child}."), [name]).status() == 200
-  _ = bank.record("/restrictions", quiet_period(parent, [name]))
+  expect bank.release(bank.submit("Hold {child}."), regions).status() == 200
+  _ = bank.record("/restrictions", quiet_period(parent, regions))
   held = bank.submit("Buy {child}.")
-  expect bank.release(held, [name]).status() == 409
+  expect bank.release(held, regions).status() == 409
   expect bank.rule(held, "include", parent).status() == 201
-  Customer { people: [bank.admin, bank.compliance, bank.supervisor, bank.analyst, client] }
+  Customer { people: [bank.admin, bank.compliance, bank.supervisor, bank.analyst, bank.uk_client] }
 }
 
 // This sends thousands of generated requests, and fails if one breaks a rule in state.stet, causes

@@ -1,7 +1,7 @@
 import json
 import tasks
-import server/scenarios { day, kill, start, wait }
-import ./scenes { Bank, deal, disclosure, draft, link, quiet_period, refusal, with_bank }
+import server/scenarios { day, wait }
+import ./scenes { Bank, deal, disclosure, draft, link, quiet_period, refusal, restart, with_bank }
 
 with scenarios
 
@@ -37,18 +37,14 @@ test "a release goes by each entry as it was last replaced" {
     expect cora.put(stake, link("acme", "bolt", "50")).status() == 200
     expect cora.put(restriction, deal("acme")).status() == 200
     expect cora.put(rule, disclosure("We own Bolt.", "bolt")).status() == 200
-    if each(false, true) {
-      kill()
-      start([])
-    }
+    if each(false, true) { restart() }
 
     expect bank.release(id, ["uk"]).text_at("error") == "held"
     expect bank.held_regions(bank.submit("Buy Crux.")) == []
 
     expect cora.put(stake, link("acme", "bolt", "49.9999")).status() == 200
     expect bank.release(id, ["uk"]).status() == 200
-    expect bank.uk_client.get("/editions/{id}").json_at("disclosures")
-      == `["We own Bolt.","Not advice."]`
+    expect bank.uk_disclosures(id) == `["We own Bolt.","Not advice."]`
   })
 }
 
@@ -219,7 +215,7 @@ test "a note that leaves out the plc gets the company's hold, and then its discl
 
     expect bank.compliance.delete(restriction).status() == 204
     expect bank.release(id, ["uk"]).status() == 200
-    expect bank.uk_client.get("/editions/{id}").json_at("disclosures") == `["We make a market."]`
+    expect bank.uk_disclosures(id) == `["We make a market."]`
   })
 }
 

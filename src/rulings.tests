@@ -263,7 +263,7 @@ test "a ruling affects only the regions that are pending" {
 
     expect bank.rule(id, "exclude", "bp").status() == 201
     expect bank.release(id, ["us"]).status() == 200
-    expect bank.us_client.get("/editions/{id}").json_at("disclosures") == `["We own Tesco."]`
+    expect bank.us_disclosures(id) == `["We own Tesco."]`
     expect bank.uk_client.get("/editions/{id}").body == uk_edition
     expect refusal(bank.rule(id, "reset", "bp")) == "409 not_pending"
   })

@@ -8,6 +8,7 @@ pub fn with_server(scene: fn()) {
   scenarios.run(main.main, settings: ["ADMIN_NAME=root", "ADMIN_PASSWORD=root password"], scene)
 }
 
+// Kills the server, and starts it again on the same data.
 pub fn restart() {
   kill()
   start([])
@@ -50,18 +51,19 @@ pub data Bank {
   us_client: TestClient,
 }
 
-pub fn open_bank() -> Bank {
+// Several banks can share a server, if each has its own `prefix` for its people and regions.
+pub fn open_bank(prefix: Str = "") -> Bank {
   admin = signed_in("root")
-  compliance = added(admin, "cora", "compliance")
-  expect compliance.put("/regions/uk", `{"name":"United Kingdom"}`).status() == 201
-  expect compliance.put("/regions/us", `{"name":"United States"}`).status() == 201
-  expect admin.post("/users", new_client("ursula", "uk")).status() == 201
-  expect admin.post("/users", new_client("sam", "us")).status() == 201
+  compliance = added(admin, "{prefix}cora", "compliance")
+  expect compliance.put("/regions/{prefix}uk", `{"name":"United Kingdom"}`).status() == 201
+  expect compliance.put("/regions/{prefix}us", `{"name":"United States"}`).status() == 201
+  expect admin.post("/users", new_client("{prefix}ursula", "{prefix}uk")).status() == 201
+  expect admin.post("/users", new_client("{prefix}sam", "{prefix}us")).status() == 201
   Bank {
-    analyst: added(admin, "ann", "analyst"),
-    supervisor: added(admin, "sue", "supervisor"),
-    uk_client: signed_in("ursula"),
-    us_client: signed_in("sam"),
+    analyst: added(admin, "{prefix}ann", "analyst"),
+    supervisor: added(admin, "{prefix}sue", "supervisor"),
+    uk_client: signed_in("{prefix}ursula"),
+    us_client: signed_in("{prefix}sam"),
     admin,
     compliance,
   }
@@ -168,6 +170,10 @@ pub fn Bank.release(self, id: Str, regions: List<Text>, version: Int = 1) -> Rep
 
 pub fn Bank.uk_disclosures(self, id: Str) -> Text {
   @uk_client.get("/editions/{id}").json_at("disclosures")
+}
+
+pub fn Bank.us_disclosures(self, id: Str) -> Text {
+  @us_client.get("/editions/{id}").json_at("disclosures")
 }
 
 // Adds a note on a subsidiary of Acme that's out in the UK, and returns the id of one that's
