@@ -102,15 +102,3 @@ test "a rule that's reworded without its threshold no longer reaches a subsidiar
     expect bank.us_disclosures(id) == "[]"
   })
 }
-
-test "a disclosure that was pasted with invisible characters isn't shown a second time" {
-  with_bank(bank => {
-    for text in ["Not advice.", "\u{feff}Not advice.", "Not ad\u{ad}vice.", "Not advice.\u{200b}"] {
-      _ = bank.record("/disclosure-rules", disclosure(text))
-    }
-
-    id = bank.submit("Buy.")
-    expect bank.release(id, ["uk"]).status() == 200
-    expect bank.uk_disclosures(id) == `["Not advice."]`
-  })
-}

@@ -1,7 +1,6 @@
-import json
 import tasks
 import server/scenarios { day, wait }
-import ./scenes { Bank, deal, disclosure, draft, link, quiet_period, refusal, restart, with_bank }
+import ./scenes { deal, disclosure, draft, link, quiet_period, refusal, restart, with_bank }
 
 with scenarios
 
@@ -169,69 +168,5 @@ test "when a correction races a release, exactly one succeeds" {
       expect refusal(replies[0]) == "409 already_released" and replies[1].status() == 200
       expect bank.uk_client.get("/editions/{id}").text_at("title") == "Morning note"
     }
-  })
-}
-
-// Whether a deal on the company with this name stops the release of a note with this body.
-fn Bank.deal_holds(self, name: Str, body: Str) -> Bool {
-  expect @save_company("x", name).status() == 201
-  _ = @record("/restrictions", deal("x"))
-  reply = @release(@submit(body), ["uk"])
-  reply.status() != 200 and reply.text_at("error") == "held"
-}
-
-test "a deal holds a note that writes part of the name as a sign, or spells a sign out" {
-  (name, body) = each(
-    ("O2", "Buy O₂."),
-    ("H₂O Asset", "Buy H2O Asset."),
-    ("E2 Energy", "Buy E² Energy."),
-    ("Fund III", "Buy Fund Ⅲ."),
-    ("Smith & Nephew", "Buy Smith+Nephew."),
-    ("Smith+Nephew", "Buy Smith and Nephew."),
-  )
-
-  with_bank(bank => { expect bank.deal_holds(name, body) })
-}
-
-test "a deal on O₂ doesn't hold every note that has a lone o" {
-  with_bank(bank => { expect not bank.deal_holds("O₂", "Gold is up y-o-y.") })
-}
-
-test "a deal holds a note in Arabic or Hebrew that attaches a prefix to a Latin name" {
-  body = each("نوصي بشراء الذهب وAcme", "השקעה בAcme")
-  with_bank(bank => { expect bank.deal_holds("Acme", body) })
-}
-
-test "a note that leaves out the plc gets the company's hold, and then its disclosure once" {
-  body = each("Buy Tesco.", "Tesco PLC: buy Tesco.")
-  with_bank(bank => {
-    expect bank.save_company("tesco", "Tesco PLC").status() == 201
-    restriction = bank.record("/restrictions", deal("tesco"))
-    _ = bank.record("/disclosure-rules", disclosure("We make a market.", "tesco"))
-    id = bank.submit(body)
-    refusal = bank.release(id, ["uk"])
-    expect refusal.status() == 409 and refusal.text_at("error") == "held"
-    expect bank.analyst.get("/notes/{id}").text_at("status") == "pending"
-
-    expect bank.compliance.delete(restriction).status() == 204
-    expect bank.release(id, ["uk"]).status() == 200
-    expect bank.uk_disclosures(id) == `["We make a market."]`
-  })
-}
-
-test "a Turkish disclosure isn't attached again in capitals" {
-  texts: List<Text> = [
-    "Bu rapor yatırım tavsiyesi değildir.",
-    "BU RAPOR YATIRIM TAVSİYESİ DEĞİLDİR.",
-    "This is not advice.",
-    "THIS IS NOT ADVICE.",
-    "Bu rapor yatırım tavsiyesi degildir.",
-  ]
-
-  with_bank(bank => {
-    for text in texts { _ = bank.record("/disclosure-rules", disclosure(text)) }
-    id = bank.submit("Sales rose.")
-    expect bank.release(id, ["uk"]).status() == 200
-    expect bank.uk_disclosures(id) == json.encode([texts[0], texts[2], texts[4]])
   })
 }

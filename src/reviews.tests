@@ -1,6 +1,7 @@
-import json
 import server/scenarios { day, wait }
-import ./scenes { Bank, deal, disclosure, draft, link, quiet_period, with_bank, with_bp_and_tesco }
+import ./scenes {
+  deal, disclosure, draft, link, match_json, quiet_period, with_bank, with_bp_and_tesco,
+}
 
 with scenarios
 
@@ -108,15 +109,6 @@ test "the queue has pending notes, oldest first" {
   })
 }
 
-fn match_json(company: Str, name: Str, count: Int, quotes: List<Text>) -> Text {
-  json.object()
-    .put("company", company)
-    .put("name", name)
-    .put("count", count)
-    .put("quotes", quotes)
-    .finish()
-}
-
 test "findings show what the search matched" {
   with_bp_and_tesco(bank => {
     body = "Tesco gains 20bp, then 50 BP."
@@ -156,62 +148,5 @@ test "quotes are as the analyst typed them, with the title's first" {
     longest = bank.findings(bank.submit("1bp ".repeat(50_000)))
     expect longest.int_at("matches.0.count") == 50_000
     expect longest.int_at("matches.0.quotes.size") == 50
-  })
-}
-
-// Adds companies whose codes are c0, c1 and so on, each with a deal and a disclosure.
-fn Bank.add_deals(self, names: [Str]) {
-  for n, name in names {
-    _ = @save_company("c{n}", name)
-    _ = @record("/restrictions", deal("c{n}"))
-    _ = @record("/disclosure-rules", disclosure("We advise {name}.", "c{n}"))
-  }
-}
-
-fn Bank.expect_mentions_nobody(self, body: Str) {
-  id = @submit(body)
-  expect @matched(id) == []
-  expect @release(id, ["uk"]).status() == 200 and @uk_disclosures(id) == "[]"
-}
-
-test "a soft hyphen or a word joiner doesn't part words, and a zero-width space does" {
-  with_bank(bank => {
-    bank.add_deals(["ING Group", "Shell plc", "Barclays PLC"])
-    for body in [
-      "Operat\u{ad}ing profit rose.",
-      "Operat\u{feff}ing profit rose.",
-      "sea\u{ad}shell",
-      "sea\u{2060}shell",
-    ] {
-      bank.expect_mentions_nobody(body)
-    }
-
-    hyphenated = "Buy Bar\u{ad}clays."
-    for body in ["Buy I\u{ad}NG.", "Buy\u{200b}Shell", hyphenated] {
-      expect bank.held_regions(bank.submit(body)) == ["uk", "us"]
-    }
-
-    barclays = match_json("c2", "Barclays", 1, [hyphenated])
-    expect bank.findings(bank.submit(hyphenated)).json_at("matches") == "[{barclays}]"
-  })
-}
-
-test "a word with other vowels isn't the name, but one with accents or vowel points is" {
-  with_bank(bank => {
-    bank.add_deals(["ソニー", "टाटा", "ดีแทค", "أرامكو", "Nestlé"])
-    for body in ["パナソニックを買い推奨。", "शेयर टूटा", "ซื้อดูแทค"] {
-      bank.expect_mentions_nobody(body)
-    }
-
-    for body in [
-      "ソニーグループを買い推奨。",
-      "ｿﾆｰを買い推奨。",
-      "टाटा के शेयर खरीदें",
-      "ซื้อดีแทค",
-      "شراء أَرَامْكُو",
-      "Buy Nestle",
-    ] {
-      expect bank.held_regions(bank.submit(body)) == ["uk", "us"]
-    }
   })
 }

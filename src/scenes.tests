@@ -199,6 +199,15 @@ pub fn with_bp_and_tesco(scene: fn(Bank)) {
 
 pub fn Bank.findings(self, id: Str) -> Reply { @compliance.get("/reviews/{id}/findings") }
 
+pub fn match_json(company: Str, name: Str, count: Int, quotes: List<Text>) -> Text {
+  json.object()
+    .put("company", company)
+    .put("name", name)
+    .put("count", count)
+    .put("quotes", quotes)
+    .finish()
+}
+
 // Returns each of a note's matches as "company: name".
 pub fn Bank.matched(self, id: Str) -> List<Text> {
   findings = @findings(id)
