@@ -4,10 +4,10 @@
 // "Tesco gains 20bp." in uk, with us still pending. support/before-rulings/ has the journal that it
 // wrote.
 import exec
-import io
-import ./support/service { log_in, start, status_of }
+import ./support/earlier_data { check_uk_edition, check_us_disclosures, release_in_us, unpack }
+import ./support/service { log_in, start, status_of, stop }
 
-const old_files = embed "support/before-rulings/"
+const journal = embed "support/before-rulings/"
 const note = "7690839ef2519c97b617d44a8aed5c50"
 
 // This is that build's reply to a client in uk.
@@ -21,25 +21,15 @@ fn exclude_bp() -> Int {
 }
 
 fn main() {
-  io.make_folders("data")
-  for (name, contents) in old_files { io.save("data/{name}", contents) }
-
+  unpack(journal)
   var server = start()
   if exclude_bp() != 201 { panic("the exclusion was refused") }
 
   _ = exec.stop(server, :kill, 0s)
   server = start()
-  to_us = `{"version":1,"regions":["us"]}`
-  if status_of(log_in("sue"), "POST", "/reviews/{note}/release", to_us) != 200 {
-    panic("us wasn't released")
-  }
-
-  us_edition = log_in("sam").get("/editions/{note}").json()
-  if us_edition.at("disclosures").decode<List<Text>>() != ["We own Tesco."] {
-    panic("us has the wrong disclosures")
-  }
-
-  if log_in("ursula").get("/editions/{note}").text() != uk_edition { panic("uk has changed") }
+  if release_in_us(note) != 200 { panic("us wasn't released") }
+  check_us_disclosures(note, ["We own Tesco."])
+  check_uk_edition(note, uk_edition)
   if exclude_bp() != 409 { panic("a note that isn't pending was ruled on") }
-  if exec.stop(server, :term, 10s) is not :exited(0) { panic("the server didn't stop cleanly") }
+  stop(server)
 }

@@ -4,7 +4,7 @@ import exec
 import json
 import tasks
 import web
-import ./support/service { add_user, log_in, send, start }
+import ./support/service { add_user, log_in, send, start, stop }
 
 const company_count = 10_000
 const rule_count = 2_000
@@ -129,5 +129,5 @@ fn main() {
     }
   }
 
-  if exec.stop(server, :term, 10s) is not :exited(0) { panic("the server didn't stop cleanly") }
+  stop(server)
 }

@@ -22,6 +22,10 @@ pub fn start(admin: Setting = "root") -> exec.Child {
   server
 }
 
+pub fn stop(server: exec.Child) {
+  if exec.stop(server, :term, 10s) is not :exited(0) { panic("the server didn't stop cleanly") }
+}
+
 pub fn send(client: web.Client, method: Str, path: Url, take body: json.Writer) -> json.Doc {
   text = body.finish()
   client.request(path, web.Request { method, body: :json(text) }).json()

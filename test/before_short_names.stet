@@ -2,39 +2,33 @@
 // administrators.
 //
 // That build saved the administrators root and rita, and "Tesco PLC" with a deal and a disclosure
-// rule. It then released "Buy Tesco." in uk, with us still pending. support/old-data/ has the
-// journal that it wrote.
-import exec
-import io
-import ./support/service { log_in, start, status_of }
+// rule. It then released "Buy Tesco." in uk, with us still pending. support/before-short-names/
+// has the journal that it wrote.
+import ./support/earlier_data { check_uk_edition, release_in_us, unpack }
+import ./support/service { log_in, start, status_of, stop }
 
-const old_files = embed "support/old-data/"
+const journal = embed "support/before-short-names/"
 const note = "ab6bff697f5bbd471b6abe5b99d90d06"
 
 // This is that build's reply to a client in uk.
 const uk_edition = `{"id":"ab6bff697f5bbd471b6abe5b99d90d06","region":"uk","title":"Grocers",`
   + `"body":"Buy Tesco.","disclosures":["Not advice."],"released_at":"2027-01-07T22:46:26.857Z"}`
 
-fn check_uk_edition() {
-  if log_in("ursula").get("/editions/{note}").text() != uk_edition { panic("uk has changed") }
-}
-
 fn check_short_name() {
-  (cora, sue) = (log_in("cora"), log_in("sue"))
+  cora = log_in("cora")
   tesco = cora.get("/companies/tesco").json()
   if not tesco.at("shorten").bool() or tesco.at("short_name").text() != "Tesco" {
     panic("Tesco PLC isn't shortened")
   }
 
-  check_uk_edition()
-  to_us = `{"version":1,"regions":["us"]}`
-  if status_of(sue, "POST", "/reviews/{note}/release", to_us) != 409 { panic("us isn't held") }
+  check_uk_edition(note, uk_edition)
+  if release_in_us(note) != 409 { panic("us isn't held") }
 
   // The uk edition lacks a disclosure that's now required, which mustn't stop this release.
   deal = cora.get("/restrictions").json().at("items").item(0).at("id").text()
   _ = status_of(cora, "DELETE", "/restrictions/{deal}")
-  if status_of(sue, "POST", "/reviews/{note}/release", to_us) != 200 { panic("us is still held") }
-  check_uk_edition()
+  if release_in_us(note) != 200 { panic("us is still held") }
+  check_uk_edition(note, uk_edition)
 }
 
 // Has `actor` try to reset the password of `target`, and to disable them.
@@ -53,20 +47,18 @@ fn check_managing(actor: Str, target: Str, expected: Int) {
 }
 
 fn main() {
-  io.make_folders("data")
-  for (name, contents) in old_files { io.save("data/{name}", contents) }
-
+  unpack(journal)
   var server = start("rita")
   check_short_name()
   check_managing("root", "rita", 403)
   check_managing("rita", "root", 403)
 
-  _ = exec.stop(server, :term, 10s)
+  stop(server)
   server = start("sam")
   for saved in ["root", "rita"] {
     check_managing(saved, "sam", 403)
     check_managing("sam", saved, 204)
   }
 
-  if exec.stop(server, :term, 10s) is not :exited(0) { panic("the server didn't stop cleanly") }
+  stop(server)
 }
