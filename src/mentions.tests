@@ -1,3 +1,6 @@
+import unicode
+import ./words { has_words }
+
 fn mentions(text: Str, name: Str) -> Bool {
   name_keys(name).any(key => candidate_keys(text, run => key.starts_with(run)).has(key))
 }

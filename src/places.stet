@@ -1,6 +1,7 @@
 // Counts and quotes the places where the search in mentions.stet found each name. This is only for
 // people to read, and no hold or disclosure depends on it.
-import ./mentions { Reading, Span }
+import ./mentions
+import ./words { Reading, Span, readings }
 
 const max_quotes = 50
 const margin = 40  // in characters, on each side of a quote
@@ -38,15 +39,15 @@ pub fn evidence_for(names: Set<Text>, texts: [Str], candidates: Set<Text>) -> Ma
 // Visits each run of words that spells a name, in the order that they begin. `spelled_by` has every
 // run that begins a name, with the numbers of the names that it spells in full.
 fn each_place(text: Str, spelled_by: Map<Text, List<Int>>, visit: fn(Int, Span)) {
-  readings = mentions.readings(text)
+  both = readings(text)
   var starts = List<(Int, Int, Int)>()
-  for which, reading in readings {
+  for which, reading in both {
     for first, span in reading.spans { starts.push((span.start, which, first)) }
   }
 
   starts.sort()
   for (start, which, first) in starts {
-    Reading { words, spans } = readings[which]
+    Reading { words, spans } = both[which]
     var run = ""
     for last in first..words.size {
       run.add(words[last])

@@ -15,8 +15,9 @@ import ./places { Evidence }
 import ./policy { DisclosureRule, Restriction, Ruling }
 import ./short_names
 import ./terms { Code, Label }
+import ./words
 
-pub type Name = Label where mentions.has_words(it), "must have a letter or a digit"
+pub type Name = Label where words.has_words(it), "must have a letter or a digit"
 pub type Aliases = List<Name> where it.size <= 200
 
 // Several companies may share a name, and a text that has it mentions them all.
