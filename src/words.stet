@@ -1,5 +1,5 @@
-// Reads a text or a name into the words that mentions.stet compares. Saved names are checked by
-// `has_words`, so a change here may need `stet accept`.
+// Reads a text or a name into the words that mentions.stet compares. A saved name has to pass
+// `has_words`, so no change here may make that false of a name that it was true of.
 //
 // A sign may be part of a name, as in "E² Energy", or only a footnote, as in "Acme² Mining". So
 // texts and names are each read twice: without their signs, and with those spelled out.
@@ -30,19 +30,31 @@ pub fn readings(text: Str) -> List<Reading> {
   both
 }
 
-// A word ends where the kind changes, so "Acme" is found after an Arabic or Hebrew prefix.
+// Soft hyphens and word joiners are read as if they weren't there, and this is all that drops them.
+// `visit` gets each of the other characters, with its position in bytes.
+fn each_char_but_joiners(text: Str, visit: fn(Int, Char)) {
+  for (at, c) in unicode.char_indices(text) {
+    if c is not '\u{ad}' | '\u{2060}' | '\u{feff}' { visit(at, c) }
+  }
+}
+
+pub fn without_joiners(text: Str) -> Text {
+  var plain = ""
+  each_char_but_joiners(text, (_, c) => plain.push_char(c))
+  plain
+}
+
 type CharKind =
   | letter
-  | caseless
+  | caseless  // a letter of a script that has no capitals
   | digit
-  | whole_word
+  | whole_word  // a character that's a word by itself
   | vowel_sign
   | long_vowel
   | ampersand
   | plus
   | sign
   | accent
-  | joiner
   | gap
 
 type Signs = skipped | spelled_out
@@ -54,9 +66,7 @@ fn kind_of(c: Char) -> CharKind {
 
   // Greek's subscript iota is a mark, but in capitals it's written as a letter.
   if c == '\u{345}' { return :letter }
-  if unicode.is_default_ignorable(c) {
-    return if is_joiner(c) { :joiner } else { :gap }
-  }
+  if unicode.is_default_ignorable(c) { return :gap }
 
   match unicode.category(c) {
     :uppercase_letter | :lowercase_letter | :titlecase_letter => :letter
@@ -74,67 +84,77 @@ fn kind_of(c: Char) -> CharKind {
   }
 }
 
-// A soft hyphen or a word joiner is read as if it weren't there.
-pub fn is_joiner(c: Char) -> Bool { c is '\u{ad}' | '\u{2060}' | '\u{feff}' }
-
 // In these scripts a name can begin or end at any character.
 fn may_lack_spaces(script: unicode.Script) -> Bool {
   script is :han | :hiragana | :katakana | :hangul | :thai | :lao | :khmer | :myanmar
 }
 
+// Whether the `next` character belongs to the word that the `first` began. A word ends where the
+// kind changes, so "Acme" is found after an Arabic or Hebrew prefix.
+table continues(first: CharKind, next: CharKind) -> Bool {
+  _                        | :accent     => true
+  :letter                  | :letter     => true
+  :caseless                | :caseless   => true
+  :digit                   | :digit      => true
+
+  // No name ends between a consonant and its vowel. A Latin word has no such vowel to take.
+  :caseless or :whole_word | :vowel_sign => true
+  _                        | _           => false
+}
+
+// The word that's being read, whose `kind` is that of its first character. A gap or a skipped sign
+// is a word with no text.
+type Word { kind: CharKind = :gap, text: Text = "", span: Span = Span { start: 0, end: 0 } }
+
 // Splitting has to come before normalizing, which would turn "Acme™" into the one word "AcmeTM".
 fn reading_of(text: Str, signs: Signs) -> Reading {
-  var found = Reading {}, word = "", start = 0, end = 0, previous = CharKind.gap
-  for (at, c) in unicode.char_indices(text) {
+  var found = Reading {}, word = Word {}
+  each_char_but_joiners(text, (at, c) => {
     kind = kind_of(c)
-    if kind is :joiner { continue }
-    previous_end = replace(edit end, at + c.utf8_size())
-    if kind is :accent { continue }
-
-    // No name ends between a consonant and its vowel. A Latin word has no such vowel to take.
-    if kind is :vowel_sign and previous is :caseless | :whole_word {
-      word.push_char(c)
-      continue
+    if not continues(word.kind, kind) {
+      found.add(word)
+      word.begin(kind, at)
     }
 
-    if kind != previous or kind is not :letter | :caseless | :digit {
-      found.end_word(edit word, Span { start, end: previous_end })
-      start = at
-    }
-
+    word.span.end = at + c.utf8_size()
     match kind {
-      :gap => {}
+      :gap | :accent => {}
       :plus | :sign if signs is :skipped => {}
-      :ampersand | :plus => word.add("and")
-      else => word.push_char(c)
+      :ampersand | :plus => word.text.add("and")
+      else => word.text.push_char(c)
     }
+  })
 
-    previous = kind
-  }
-
-  found.end_word(edit word, Span { start, end })
+  found.add(word)
   found
 }
 
-fn Reading.end_word(edit self, edit word: Text, span: Span) {
-  folded = fold(word)
+// Starts the next word, reusing this one's memory.
+fn Word.begin(edit self, kind: CharKind, at: Int) {
+  @kind = kind
+  @text.clear()
+  @span.start = at
+}
+
+fn Reading.add(edit self, word: Word) {
+  if word.text.is_empty() { return }
+  folded = fold(word.text)
   if not folded.is_empty() {
     @words.push(folded)
-    @spans.push(span)
+    @spans.push(word.span)
   }
-
-  word.clear()
 }
 
 fn fold(word: Str) -> Text {
   if word.is_ascii() { return word.lower_ascii() }
 
   // Accents come off first, since `text_search.fold` would put the one on "й" back.
-  bare = without_marks(unicode.nfkd(word))
-  without_marks(text_search.fold(unicode.fold_full(bare)))
+  bare = without_accents_signs_or_gaps(unicode.nfkd(word))
+  without_accents_signs_or_gaps(text_search.fold(unicode.fold_full(bare)))
 }
 
-fn without_marks(word: Str) -> Text {
+// Normalizing can bring signs and gaps into a word, as it does the brackets of "⑴".
+fn without_accents_signs_or_gaps(word: Str) -> Text {
   var plain = ""
   for c in word.chars {
     if kind_of(c) is not :accent | :sign | :gap { plain.push_char(c) }
