@@ -8,7 +8,7 @@ import ./terms { Code, Regions }
 // What the register says that may bear on one note.
 pub data Facts {
   day: Date,
-  mentioned: Set<Text>,  // the codes of the companies that count, after rulings
+  counted: Set<Text>,  // the codes of the companies that count, after rulings
   holdings: Holdings,
   restrictions: List<(Text, Restriction)>,  // with their ids
   rules: List<DisclosureRule>,
@@ -17,9 +17,9 @@ pub data Facts {
 // The restrictions and rules that do apply to it, in at least one region.
 pub type Findings { restrictions: List<(Text, Restriction)>, required: List<Required> }
 
-// A wording is slow to work out, so that's done once for each rule, and not again for each region.
+// A key is slow to work out, so that's done once for each rule, and not again for each region.
 type Required { rule: DisclosureRule, key: Text }
-  claim @key == wording(@rule.text)
+  claim @key == wording_key(@rule.text)
 
 pub type Verdict = held | cleared(disclosures: List<Text>)
 
@@ -37,14 +37,14 @@ pub spec fn Facts.requires(self, text: Text, region: Code) -> Bool {
 
 pub spec fn Facts.restricts(self, restriction: Restriction) -> Bool {
   restriction.period.includes(@day)
-    and control.reaches_in(@holdings, restriction.company, restriction.threshold, @mentioned)
+    and control.reaches_in(@holdings, restriction.company, restriction.threshold, @counted)
 }
 
 pub spec fn Facts.applies(self, rule: DisclosureRule) -> Bool {
   rule.period.includes(@day) and match (rule.company, rule.threshold) {
     (none, _) => true
-    (some(head), none) => @mentioned.has(head)
-    (some(head), some(threshold)) => control.reaches_in(@holdings, head, threshold, @mentioned)
+    (some(head), none) => @counted.has(head)
+    (some(head), some(threshold)) => control.reaches_in(@holdings, head, threshold, @counted)
   }
 }
 
@@ -82,7 +82,7 @@ pub fn Facts.findings(self) -> Findings {
     restrictions: @restrictions.filter(entry => @is_restricted_by(entry.1)),
     required: @rules
       .filter(rule => @is_subject_to(rule))
-      .map(rule => Required { rule, key: wording(rule.text) }),
+      .map(rule => Required { rule, key: wording_key(rule.text) }),
   }
 }
 
@@ -92,7 +92,7 @@ fn Facts.is_restricted_by(self, restriction: Restriction) -> Bool {
   claim result == @restricts(restriction)
 
   restriction.period.includes(@day)
-    and control.has_any_in_group(@holdings, restriction.company, restriction.threshold, @mentioned)
+    and control.has_any_in_group(@holdings, restriction.company, restriction.threshold, @counted)
 }
 
 fn Facts.is_subject_to(self, rule: DisclosureRule) -> Bool {
@@ -100,8 +100,8 @@ fn Facts.is_subject_to(self, rule: DisclosureRule) -> Bool {
 
   if not rule.period.includes(@day) { return false }
   company = rule.company else return true
-  threshold = rule.threshold else return @mentioned.has(company)
-  control.has_any_in_group(@holdings, company, threshold, @mentioned)
+  threshold = rule.threshold else return @counted.has(company)
+  control.has_any_in_group(@holdings, company, threshold, @counted)
 }
 
 pub fn Findings.verdict(self, region: Code) -> Verdict {
@@ -118,7 +118,7 @@ pub fn Findings.verdict(self, region: Code) -> Verdict {
     every text in disclosures { @requires(text, region) }
   }
 
-  // Whatever `wording` does, no text is repeated.
+  // Whatever `wording_key` does, no text is repeated.
   claim if result is :cleared(disclosures) {
     every i in 0..disclosures.size { not disclosures[..i].has(disclosures[i]) }
   }
@@ -128,7 +128,7 @@ pub fn Findings.verdict(self, region: Code) -> Verdict {
   var texts = List<Text>(), seen = Set<Str>()
   for at, found in @required {
     invariant every key: Text {
-      texts.count(text => wording(text) == key) == if seen.has(key) { 1 } else { 0 }
+      texts.count(text => wording_key(text) == key) == if seen.has(key) { 1 } else { 0 }
     }
 
     invariant every earlier in @required[..at] {
@@ -152,7 +152,7 @@ pub fn Findings.holding(self, regions: [Code]) -> List<(Text, Restriction)> {
 }
 
 pub spec fn has_once(disclosures: [Text], required: Text) -> Bool {
-  disclosures.count(text => wording(text) == wording(required)) == 1
+  disclosures.count(text => wording_key(text) == wording_key(required)) == 1
 }
 
 pub spec fn is_for(regions: Regions?, region: Code) -> Bool {
@@ -166,9 +166,10 @@ fn covers(regions: Regions?, region: Code) -> Bool {
   regions is not some(listed) or listed.has(region)
 }
 
-// Two disclosures are the same if they differ only in case, spacing and invisible characters. Any
-// of them may be in Turkish, which pairs i with İ and ı with I, so all four are one letter.
-fn wording(text: Str) -> Text {
+// Returns the key that disclosures are compared by. Two are the same if they differ only in case,
+// spacing and invisible characters. Any of them may be in Turkish, which pairs i with İ and ı with
+// I, so all four are one letter.
+fn wording_key(text: Str) -> Text {
   var visible = ""
   for c in text.chars {
     if not unicode.is_default_ignorable(c) {
@@ -201,11 +202,11 @@ pub proof fn no_note_on_a_deal_gets_out(
   region: Code,
 ) {
   require facts.restrictions.has((id, deal)) and deal.kind is :confidential_deal
-  require deal.period.includes(facts.day) and facts.mentioned.has(company)
+  require deal.period.includes(facts.day) and facts.counted.has(company)
   require company == deal.company
     or control.held_by(facts.holdings, [deal.company], company) >= Percentage(100).units
   claim facts.findings().verdict(region) is :held
 
   chain: List<Text> = if company == deal.company { [company] } else { [deal.company, company] }
-  control.chain_reaches(facts.holdings, chain, deal.company, deal.threshold, facts.mentioned)
+  control.chain_reaches(facts.holdings, chain, deal.company, deal.threshold, facts.counted)
 }

@@ -1,12 +1,12 @@
-// The claims compare disclosures by `wording`, and would still hold if it merged two that differ.
-// So these tests say which texts are the same without it.
+// The claims compare disclosures by `wording_key`, and would still hold if it merged two that
+// differ. So these tests say which texts are the same without it.
 import ./periods { Period }
 
 // Returns the disclosures of an edition for which each of these texts is required.
 fn attached(texts: [Text]) -> List<Text> {
   day = time.date(Moment.epoch())
   rules = texts.map(text => DisclosureRule { text, period: Period { from: day } })
-  facts = Facts { day, mentioned: Set(), holdings: Map(), restrictions: [], rules }
+  facts = Facts { day, counted: Set(), holdings: Map(), restrictions: [], rules }
   :cleared(disclosures) = facts.findings().verdict("uk") else panic("nothing could hold it")
   disclosures
 }

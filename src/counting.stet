@@ -1,4 +1,5 @@
-// Decides which companies count for a note: those that the search finds, as rulings correct them.
+// Decides which companies count for a note. It *mentions* those that the search finds, and rulings
+// then add to those or take from them. Only the ones that *count* bring holds and disclosures.
 part of register
 
 // Returns the codes of the companies that count for this version of a note, which has these texts.

@@ -1,35 +1,35 @@
-// Gathers the part of the register that may bear on a note. Only a rule about a company that's
-// mentioned, or about one of its owners, can reach the note, so the rest isn't read.
+// Gathers the part of the register that may bear on a note. Only a rule about a company that
+// counts, or about one of its owners, can reach the note, so the rest isn't read.
 part of register
 
-fn Register.facts_for(self, take mentioned: Set<Text>, day: Date) -> Facts {
+fn Register.facts_for(self, take counted: Set<Text>, day: Date) -> Facts {
   // Leaving the rest out changes nothing.
-  claim every region: Code { result.holds(region) == @holds(mentioned, day, region) }
+  claim every region: Code { result.holds(region) == @holds(counted, day, region) }
   claim every region: Code {
     every text: Text {
-      result.requires(text, region) == @requires(mentioned, day, text, region)
+      result.requires(text, region) == @requires(counted, day, text, region)
     }
   }
 
-  companies = @with_owners(mentioned, day)
+  companies = @with_owners(counted, day)
   holdings = @holdings_in(companies, day)
   facts = Facts {
     day,
-    mentioned,
+    counted: counted,
     holdings,
     restrictions: @restrictions_on(companies),
     rules: @rules_on(companies),
   }
 
   prove every restriction: Restriction {
-    facts.restricts(restriction) == @restricts(facts.mentioned, day, restriction)
+    facts.restricts(restriction) == @restricts(facts.counted, day, restriction)
       and (companies.has(restriction.company) or not facts.restricts(restriction))
   } by {
     only_owners_matter(self, facts, companies, restriction.company, restriction.threshold)
   }
 
   prove every rule: DisclosureRule {
-    facts.applies(rule) == @applies(facts.mentioned, day, rule)
+    facts.applies(rule) == @applies(facts.counted, day, rule)
       and (is_on(rule, companies) or not facts.applies(rule))
   } by {
     if (rule.company, rule.threshold) is (some(head), some(threshold)) {

@@ -1,5 +1,5 @@
-// What the whole register says about a note that mentions some companies, for claims to use. These
-// read every row and no index, and never run.
+// What the whole register says about a note, for claims to use. These read every row and no index,
+// and never run. `counted` is always the codes of the companies that count for the note.
 part of register
 
 // Whether `company` counts for this version of a note, which has these texts.
@@ -36,40 +36,35 @@ spec fn Register.is_latest(self, entry: (Text, Ruling), note: Text, company: Tex
 }
 
 // Whether a restriction holds the note in `region`.
-pub spec fn Register.holds(self, mentioned: Set<Text>, day: Date, region: Code) -> Bool {
+pub spec fn Register.holds(self, counted: Set<Text>, day: Date, region: Code) -> Bool {
   any (_, restriction) in @restrictions.entries() {
-    @restricts(mentioned, day, restriction) and clearance.is_for(restriction.regions, region)
+    @restricts(counted, day, restriction) and clearance.is_for(restriction.regions, region)
   }
 }
 
 // Whether a disclosure rule requires `text` on the note in `region`.
 pub spec fn Register.requires(
   self,
-  mentioned: Set<Text>,
+  counted: Set<Text>,
   day: Date,
   text: Text,
   region: Code,
 ) -> Bool {
   any (_, rule) in @disclosure_rules.entries() {
-    @applies(mentioned, day, rule) and rule.text == text and clearance.is_for(rule.regions, region)
+    @applies(counted, day, rule) and rule.text == text and clearance.is_for(rule.regions, region)
   }
 }
 
-spec fn Register.restricts(
-  self,
-  mentioned: Set<Text>,
-  day: Date,
-  restriction: Restriction,
-) -> Bool {
+spec fn Register.restricts(self, counted: Set<Text>, day: Date, restriction: Restriction) -> Bool {
   restriction.period.includes(day)
-    and @reaches(restriction.company, restriction.threshold, mentioned, day)
+    and @reaches(restriction.company, restriction.threshold, counted, day)
 }
 
-spec fn Register.applies(self, mentioned: Set<Text>, day: Date, rule: DisclosureRule) -> Bool {
+spec fn Register.applies(self, counted: Set<Text>, day: Date, rule: DisclosureRule) -> Bool {
   rule.period.includes(day) and match (rule.company, rule.threshold) {
     (none, _) => true
-    (some(head), none) => mentioned.has(head)
-    (some(head), some(threshold)) => @reaches(head, threshold, mentioned, day)
+    (some(head), none) => counted.has(head)
+    (some(head), some(threshold)) => @reaches(head, threshold, counted, day)
   }
 }
 
@@ -104,7 +99,7 @@ pub proof fn deal_holds_subsidiaries(
   deal: (Text, Restriction),
   upper: (Text, Link),
   lower: (Text, Link),
-  mentioned: Set<Text>,
+  counted: Set<Text>,
   day: Date,
   region: Code,
 ) {
@@ -117,8 +112,8 @@ pub proof fn deal_holds_subsidiaries(
   }
 
   require upper.1.owner == deal.1.company and (lower == upper or lower.1.owner == upper.1.company)
-  require mentioned.has(lower.1.company)
-  claim register.holds(mentioned, day, region)
+  require counted.has(lower.1.company)
+  claim register.holds(counted, day, region)
 
   (head, child, last) = (deal.1.company, upper.1.company, lower.1.company)
   chain: List<Text> = if last == head or last == child {
@@ -132,21 +127,21 @@ pub proof fn deal_holds_subsidiaries(
   prove register.has_chain(chain, head, deal.1.threshold, day)
 }
 
-// No note is held unless it mentions a restricted company, or one that somebody has a stake in.
+// No note is held unless a company that counts is restricted, or somebody has a stake in it.
 pub proof fn unrelated_note_is_free(
   register: Register,
-  mentioned: Set<Text>,
+  counted: Set<Text>,
   day: Date,
   region: Code,
 ) {
   require every (_, restriction) in register.restrictions.entries() {
-    not mentioned.has(restriction.company)
+    not counted.has(restriction.company)
   }
 
-  require every (_, link) in register.links.entries() { not mentioned.has(link.company) }
-  claim not register.holds(mentioned, day, region)
+  require every (_, link) in register.links.entries() { not counted.has(link.company) }
+  claim not register.holds(counted, day, region)
 
-  prove every company in mentioned {
+  prove every company in counted {
     every owner: Text { register.stake(owner, company, day) == 0 }
   }
 }

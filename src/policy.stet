@@ -1,6 +1,6 @@
 // What compliance staff say about publishing: what's restricted, what has to be disclosed, and
-// which companies a note is about. Leaving out `regions` means every region, including any that are
-// added later.
+// which companies count for a note. Leaving out `regions` means every region, including any that
+// are added later.
 import json { Json }
 import ./control { Percent }
 import ./periods { Period }
@@ -8,7 +8,7 @@ import ./terms { Code, Label, Regions }
 
 pub type RestrictionKind = confidential_deal | quiet_period
 
-// Holds any note that mentions `company`, or a company that it controls at `threshold`.
+// Holds any note for which `company` counts, or a company that it controls at `threshold` does.
 //
 // A deal can't be limited to some regions, since an analyst might guess at it from which editions
 // came out.
@@ -23,13 +23,13 @@ pub data Restriction {
 
 pub Restriction is Json
 
-pub type Wording = Text
+pub type DisclosureText = Text
   where not it.is_blank() and it.size <= 10_000, "must be 1 to 10,000 bytes, and not blank"
 
-// Requires `text` on any note that mentions `company`, or on every note if there's no company. With
-// a `threshold`, it also reaches the companies that `company` controls.
+// Requires `text` on any note for which `company` counts, or on every note if there's no company.
+// With a `threshold`, it also reaches the companies that `company` controls.
 pub data DisclosureRule {
-  text: Wording,
+  text: DisclosureText,
   company: Code? = none,
   threshold: Percent? = none,
   regions: Regions? = none,

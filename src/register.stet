@@ -171,14 +171,12 @@ pub fn Register.check_company(self, field: Str, code: Str) {
 
 // Gathers what may bear on this version of a note, which has these texts.
 pub fn Register.facts_about(self, note: Text, version: Int, texts: [Str], day: Date) -> Facts {
-  claim identical(result.mentioned, @counted_in(note, version, texts))
-  claim every region: Code {
-    result.holds(region) == @holds(result.mentioned, day, region)
-  }
+  claim identical(result.counted, @counted_in(note, version, texts))
+  claim every region: Code { result.holds(region) == @holds(result.counted, day, region) }
 
   claim every region: Code {
     every text: Text {
-      result.requires(text, region) == @requires(result.mentioned, day, text, region)
+      result.requires(text, region) == @requires(result.counted, day, text, region)
     }
   }
 

@@ -293,7 +293,7 @@ fn Days.has(self, day: Day) -> Bool {
   }
 }
 
-fn World.reaches(self, head: Firm, threshold: Share, mentioned: [Firm], day: Day) -> Bool {
+fn World.reaches(self, head: Firm, threshold: Share, counted: [Firm], day: Day) -> Bool {
   var group: List<Firm> = [head]
   for _ in Firm.all {
     for firm in Firm.all {
@@ -305,21 +305,21 @@ fn World.reaches(self, head: Firm, threshold: Share, mentioned: [Firm], day: Day
     }
   }
 
-  mentioned.any(firm => group.has(firm))
+  counted.any(firm => group.has(firm))
 }
 
-fn World.verdict(self, mentioned: [Firm], region: Area, day: Day) -> clearance.Verdict {
+fn World.verdict(self, counted: [Firm], region: Area, day: Day) -> clearance.Verdict {
   for (firm, share, area, days) in @restrictions {
     if area is not :everywhere and area != region { continue }
-    if days.has(day) and @reaches(firm, share, mentioned, day) { return :held }
+    if days.has(day) and @reaches(firm, share, counted, day) { return :held }
   }
 
   var texts = List<Text>()
   for (notice, subject, area, days) in @rules {
     is_about_it = match subject {
       none => true
-      some((firm, none)) => mentioned.has(firm)
-      some((firm, some(share))) => @reaches(firm, share, mentioned, day)
+      some((firm, none)) => counted.has(firm)
+      some((firm, some(share))) => @reaches(firm, share, counted, day)
     }
 
     if is_about_it and days.has(day) and (area is :everywhere or area == region) {
@@ -342,7 +342,7 @@ fn World.known_as(self, written: Nickname) -> List<Firm> {
 fn World.expect_agrees(self, register: Register, texts: [Str], mentioned: [Firm]) {
   for day in 1..=3 {
     facts = register.facts_about("note", 1, texts, march(day))
-    expect facts.mentioned == Set.of(mentioned.map(firm => "{firm}"))
+    expect facts.counted == Set.of(mentioned.map(firm => "{firm}"))
     findings = facts.findings()
     for region in [Area.uk, Area.us] {
       expect findings.verdict(region.name) == @verdict(mentioned, region, day)

@@ -67,7 +67,7 @@ fn clearance_of(state: State, id: Text, note: Note, now: Moment) -> List<Pending
 }
 
 data Explanation is Json {
-  mentions: List<Text>,
+  mentions: List<Text>,  // despite its name in the API, the companies that count
   restrictions: List<Entry<Restriction>>,
   matches: List<Match>,
 }
@@ -79,7 +79,7 @@ fn explain(_: Compliance, request: Request, id: Str) -> Explanation {
     facts = state.facts_about(id, note, now)
     holding = facts.findings().holding(note.pending)
     Explanation {
-      mentions: facts.mentioned.keys().sorted(),
+      mentions: facts.counted.keys().sorted(),
       restrictions: holding.map(((key, restriction)) => Entry(key, restriction)),
       matches: state.matches_in(note),
     }

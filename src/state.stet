@@ -205,16 +205,16 @@ spec fn may_go_out(
   edition: Edition,
 ) -> Bool {
   opaque
-  if register.counted_in(id, version, [title, body]) returns mentioned {
+  if register.counted_in(id, version, [title, body]) returns counted {
     if periods.london_day(edition.released_at) returns day {
-      not register.holds(mentioned, day, region)
-        and every text in edition.disclosures { register.requires(mentioned, day, text, region) }
+      not register.holds(counted, day, region)
+        and every text in edition.disclosures { register.requires(counted, day, text, region) }
     }
   }
 }
 
 // Whether the edition has each disclosure that's required exactly once. This isn't part of
-// `may_go_out`, because no `proved require` in `rules` is proved if it compares wordings.
+// `may_go_out`, because no `proved require` in `rules` is proved if it calls `wording_key`.
 pub spec fn State.discloses_all(
   self,
   id: Text,
@@ -222,10 +222,10 @@ pub spec fn State.discloses_all(
   region: Code,
   edition: Edition,
 ) -> Bool {
-  if @private_register.counted_in(id, note.version, [note.title, note.body]) returns mentioned {
+  if @private_register.counted_in(id, note.version, [note.title, note.body]) returns counted {
     if periods.london_day(edition.released_at) returns day {
       every text: Text {
-        if @private_register.requires(mentioned, day, text, region) {
+        if @private_register.requires(counted, day, text, region) {
           clearance.has_once(edition.disclosures, text)
         }
       }

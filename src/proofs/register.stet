@@ -1,10 +1,10 @@
 // Lemmas which show that only the stakes above a note's companies have a bearing on it.
 part of register
 
-// `above` is the mentioned companies and all their owners, and the facts have the stakes in those.
+// `above` is the companies that count and all their owners, and the facts have the stakes in those.
 spec fn is_gathered(register: Register, facts: Facts, above: [Text]) -> Bool {
   register.has_owners_of(above, above, facts.day)
-    and (every company in facts.mentioned { above.has(company) })
+    and (every company in facts.counted { above.has(company) })
     and every owner: Text {
       every company: Text {
         control.stake_of(facts.holdings, owner, company)
@@ -25,9 +25,9 @@ proof fn only_owners_matter(
   threshold: Percent,
 ) {
   require is_gathered(register, facts, above)
-  claim control.reaches_in(facts.holdings, head, threshold, facts.mentioned)
-    == register.reaches(head, threshold, facts.mentioned, facts.day)
-  claim if register.reaches(head, threshold, facts.mentioned, facts.day) { above.has(head) }
+  claim control.reaches_in(facts.holdings, head, threshold, facts.counted)
+    == register.reaches(head, threshold, facts.counted, facts.day)
+  claim if register.reaches(head, threshold, facts.counted, facts.day) { above.has(head) }
 
   // A chain in the facts is one in the register.
   prove every chain: List<Text> {
@@ -39,8 +39,8 @@ proof fn only_owners_matter(
   // A chain in the register is one in the facts, once it's cut down to the companies in `above`.
   prove every chain: List<Text> {
     if register.has_chain(chain, head, threshold, facts.day)
-        and any company in chain { facts.mentioned.has(company) } {
-      control.reaches_in(facts.holdings, head, threshold, facts.mentioned) and above.has(head)
+        and any company in chain { facts.counted.has(company) } {
+      control.reaches_in(facts.holdings, head, threshold, facts.counted) and above.has(head)
     }
   } by {
     chain_is_in_facts(register, facts, above, chain, head, threshold)
