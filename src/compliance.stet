@@ -5,10 +5,11 @@ import json { Json }
 import server/http { Request, Response }
 import server/verbs { Verbs }
 import ./access { Compliance }
+import ./companies { Company, CompanyUpdate }
 import ./entries { Entry }
 import ./paging { Page, Wanted }
 import ./policy { DisclosureRule, Restriction }
-import ./register { Company, CompanyUpdate, Link }
+import ./register { Link }
 import ./state { database, State }
 import ./terms { Code }
 

@@ -27,7 +27,7 @@
 // 13. Only its author corrects a title: `State.rules`, and the claims on `correct_title` in
 //    drafts.stet.
 // 14. A correction keeps the body, the regions and the place in the queue: the same claims.
-// 15. Saving a company loses no name: the claim on `CompanyUpdate.applied_to` in register.stet,
+// 15. Saving a company loses no name: the claim on `CompanyUpdate.applied_to` in companies.stet,
 //    and for a rename, `State.rules`.
 // 16. A soft hyphen or a word joiner changes no mention: only tests, which put one at every
 //    position of drawn notes and names.

@@ -1,4 +1,5 @@
 import unicode
+import ./companies { Name }
 import ./control { Percentage }
 import ./terms
 

@@ -1,10 +1,11 @@
 // These tests break each rule in `State.rules` on purpose. The routes never do, so nothing else
 // would notice if a rule were weakened or removed.
 import time
+import ./companies { Company }
 import ./library { Edition }
 import ./periods { Period }
 import ./policy { DisclosureRule, Restriction, Ruling }
-import ./register { Company, Link }
+import ./register { Link }
 
 const ongoing = Period { from: time.date(Moment.epoch()) }
 
