@@ -2,6 +2,19 @@
 // counts, or about one of its owners, can reach the note, so the rest isn't read.
 part of register
 
+// Gathers what may bear on this version of a note, which has these texts.
+pub fn Register.facts_about(self, note: Text, version: Int, texts: [Str], day: Date) -> Facts {
+  claim identical(result.counted, @counted_in(note, version, texts))
+  claim every region: Code { result.holds(region) == @holds(result.counted, day, region) }
+  claim every region: Code {
+    every text: Text {
+      result.requires(text, region) == @requires(result.counted, day, text, region)
+    }
+  }
+
+  @facts_for(@counted_in(note, version, texts), day)
+}
+
 fn Register.facts_for(self, take counted: Set<Text>, day: Date) -> Facts {
   // Leaving the rest out changes nothing.
   claim every region: Code { result.holds(region) == @holds(counted, day, region) }

@@ -1,6 +1,9 @@
 // The register is what compliance staff keep. Even its list of companies is only for them, since a
 // new entry may hint at a deal.
-part counting, gathering, meaning, proofs/register
+//
+// This file has its tables. Its parts search a note for companies, decide which of them count, and
+// gather what bears on those.
+part searching, counting, gathering, meaning, proofs/register
 
 import error
 import format { Flat }
@@ -92,73 +95,4 @@ pub fn Register.check_company(self, field: Str, code: Str) {
       field,
     )
   }
-}
-
-// Gathers what may bear on this version of a note, which has these texts.
-pub fn Register.facts_about(self, note: Text, version: Int, texts: [Str], day: Date) -> Facts {
-  claim identical(result.counted, @counted_in(note, version, texts))
-  claim every region: Code { result.holds(region) == @holds(result.counted, day, region) }
-
-  claim every region: Code {
-    every text: Text {
-      result.requires(text, region) == @requires(result.counted, day, text, region)
-    }
-  }
-
-  @facts_for(@counted_in(note, version, texts), day)
-}
-
-// Returns the codes of the companies that any of these texts mentions.
-pub fn Register.mentioned_in(self, texts: [Str]) -> Set<Text> { @companies_among(@keys_in(texts)) }
-
-// Returns the names by which these texts mention a company, sorted, and each once.
-pub fn Register.names_in(self, code: Str, texts: [Str]) -> List<Text> {
-  @names_among(code, @keys_in(texts))
-}
-
-pub data Match is Json { company: Text, name: Text, evidence: Flat<Evidence> }
-
-// Returns what the search finds in these texts, sorted by company and then by name.
-pub fn Register.matches_in(self, texts: [Str]) -> List<Match> {
-  keys = @keys_in(texts)
-  var found = List<(Text, Text)>()
-  for company in @companies_among(keys).keys().sorted() {
-    for name in @names_among(company, keys) { found.push((company, name)) }
-  }
-
-  evidence = places.evidence_for(Set.of(found.map(((_, name)) => copy name)), texts, keys)
-  found.map(((company, name)) => {
-    Match { company, name, evidence: Flat(evidence.get(name) else panic("every name has some")) }
-  })
-}
-
-// Returns every name's key that these texts mention, along with the runs that only begin one.
-fn Register.keys_in(self, texts: [Str]) -> Set<Text> {
-  var keys = Set<Text>()
-  for text in texts {
-    keys.add_all(mentions.candidate_keys(text, run => @begins_a_name(run)))
-  }
-
-  keys
-}
-
-fn Register.companies_among(self, keys: Set<Text>) -> Set<Text> {
-  var codes = Set<Text>()
-  for key in keys {
-    codes.extend(@companies.all_with_key(it => it.name_key, key).keys())
-  }
-
-  codes
-}
-
-fn Register.names_among(self, code: Str, keys: Set<Text>) -> List<Text> {
-  company = @companies.get(code) else panic("companies are never removed")
-  var found = company.names().filter(name => mentions.name_keys(name).any(key => keys.has(key)))
-  found.sort()
-  found.dedup()
-  found
-}
-
-fn Register.begins_a_name(self, run: Str) -> Bool {
-  @companies.all_by(it => it.name_key).with_prefix(run).limit(1).count() > 0
 }
