@@ -84,9 +84,7 @@ pub fn correct_title(edit state: State, author: Str, id: Text, title: Label) -> 
   claim if fails or (old state).notes.row(id)?.title == title { identical(state, old state) }
 
   var note = own_note(state, author, id)
-  if note.pending.is_empty() {
-    fail error.conflict("the note isn't pending in any region", code: "not_pending")
-  }
+  note.check_pending()
 
   if title != note.title {
     // An edition shows its note's title, and must never change.

@@ -1,4 +1,5 @@
 // The stored notes and editions. No hold is recorded in them, so a held note is just a pending one.
+import error
 import json { Json }
 import server/store
 import ./terms { Code, Label }
@@ -22,6 +23,20 @@ pub Status is Json
 
 pub fn Note.status(self) -> Status {
   if @pending.is_empty() { :released } else { :pending }
+}
+
+// Refuses a request that's about some other version than the latest.
+pub fn Note.check_version(self, version: Int) {
+  if @version != version {
+    fail error.conflict("that isn't the note's latest version", code: "wrong_version")
+  }
+}
+
+// Refuses a request if the note has no region left to be released to.
+pub fn Note.check_pending(self) {
+  if @pending.is_empty() {
+    fail error.conflict("the note isn't pending in any region", code: "not_pending")
+  }
 }
 
 pub data NoteIndexes {

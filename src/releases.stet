@@ -68,10 +68,7 @@ fn release_note(edit state: State, id: Text, wanted: Release, by: Str, now: Mome
   }
 
   var note = error.found(state.notes.get(id))
-  if note.version != wanted.version {
-    fail error.conflict("that isn't the note's latest version", code: "wrong_version")
-  }
-
+  note.check_version(wanted.version)
   if not wanted.regions.all(region => note.pending.has(region)) {
     fail error.conflict("the note isn't pending in every one of those regions", code: "not_pending")
   }

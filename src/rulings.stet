@@ -54,13 +54,8 @@ fn ruling_from(state: State, id: Text, new: NewRuling, by: Str, now: Moment) -> 
   NewRuling { version, company, decision, reason } = new
   note = error.found(state.notes.get(id))
   state.register().check_company("company", company)
-  if note.version != version {
-    fail error.conflict("that isn't the note's latest version", code: "wrong_version")
-  }
-
-  if note.pending.is_empty() {
-    fail error.conflict("the note isn't pending in any region", code: "not_pending")
-  }
+  note.check_version(version)
+  note.check_pending()
 
   var names: List<Text>? = none
   if decision is :exclude {
