@@ -12,25 +12,20 @@
 //    `State.rules`.
 // 5. Clients read only what was released: the claims in editions.stet and releases.stet, and
 //    `State.rules`.
-// 6. Only compliance staff change the register: access.stet, and `State.rules`.
-// 7. A short name counts as the full name does: one index in register.stet has all of a company's
-//    names, and holds and disclosures only go by its code.
-// 8. No administrator manages a later one: the claims on `rank_above` in accounts.stet, and
+// 6. Only compliance staff read or change the register, and no ruling changes: access.stet, the
+//    limits in package.stet, and `State.rules`.
+// 7. Each of a company's names counts, and saving it loses none: one index in register.stet has all
+//    of its names, and holds and disclosures only go by its code. The claim on
+//    `CompanyUpdate.applied_to` in companies.stet covers a save, and `State.rules` a rename.
+// 8. A soft hyphen or a word joiner changes no mention: words.stet drops them. That's only tested,
+//    with one at every position of drawn notes and names.
+// 9. A company counts if it's included, or is mentioned and not excluded: the claims in
+//    counting.stet, and `found_company_counts` and `included_company_counts` in meaning.stet.
+// 10. Only its author corrects a title, and the body, the regions and the place in the queue stay:
+//    `State.rules`, and the claims on `correct_title` in drafts.stet.
+// 11. No administrator manages a later one: the claims on `rank_above` in accounts.stet, and
 //    package.stet keeps routes from changing a rank or going round one.
-// 9. Saved data still opens: the record of types in saved/, and the scripts in test/ that have
-//    old data.
-// 10. A company that's found counts unless it's excluded: the claims in counting.stet, and
-//    `found_company_counts` in meaning.stet.
-// 11. An included company counts: the same claims, and `included_company_counts`.
-// 12. Rulings are for compliance staff, and for good: they're in the register, so as for 3 and 6,
-//    and `State.rules` lets none change.
-// 13. Only its author corrects a title: `State.rules`, and the claims on `correct_title` in
-//    drafts.stet.
-// 14. A correction keeps the body, the regions and the place in the queue: the same claims.
-// 15. Saving a company loses no name: the claim on `CompanyUpdate.applied_to` in companies.stet,
-//    and for a rename, `State.rules`.
-// 16. A soft hyphen or a word joiner changes no mention: only tests, which put one at every
-//    position of drawn notes and names.
+// 12. Saved data still opens: the record of types in saved/, and the scripts test/before_*.stet.
 
 import cores
 import settings

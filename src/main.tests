@@ -142,8 +142,8 @@ fn set_up_team(name: Str) -> Customer {
   Customer { people: [bank.admin, bank.compliance, bank.supervisor, bank.analyst, bank.uk_client] }
 }
 
-// This sends thousands of generated requests, and fails if one breaks a rule in state.stet, causes
-// a panic or gets a 500.
+// This sends thousands of generated requests, and fails if one breaks a rule in `State.rules`,
+// causes a panic or gets a 500.
 test "no sequence of requests breaks a rule" (seed: request_search.Seed) {
   set_time_limit(5m)
   request_search.run(with_server, seed, set_up_team)
